@@ -1,0 +1,49 @@
+// Picks positions along the axes that don't wrap around: hours, levels and latitudes.
+
+// Coordinates are exact, so that a point on the edge of a box is never lost to rounding.
+pub type Coordinate = Decimal(6)
+pub type Latitude = Coordinate where -90 <= it <= 90
+
+// Both ends are included. They may come in either order, as pressure levels often do.
+pub data Range { from: Coordinate, to: Coordinate }
+
+pub Range is Shown {
+  fn text(self) -> Text { "{written(@from)}:{written(@to)}" }
+}
+
+pub Range is FromText {
+  misfit = "must be a number or two with a colon between, with at most 6 decimal places"
+
+  fn read(text: Str) -> Range? {
+    (from, to) = text.cut(':')
+    Range { from: try Coordinate.read(from), to: try Coordinate.read(to else from) }
+  }
+}
+
+pub fn written(coordinate: Coordinate) -> Text { coordinate.text().without_trailing_zeros() }
+
+// Returns true if the coordinates only rise or only fall, so that none is there twice.
+pub fn is_one_way(axis: [Coordinate]) -> Bool {
+  (every i in 1..axis.size { axis[i - 1] < axis[i] })
+    or (every i in 1..axis.size { axis[i - 1] > axis[i] })
+}
+
+// Returns the positions whose coordinates are in the range, or all of them if there's no range.
+pub fn select(axis: [Coordinate], range: Range?) -> List<Int> {
+  claim every at in result { 0 <= at < axis.size }
+  claim every i in 1..result.size { result[i - 1] < result[i] }
+  claim every at in 0..axis.size { result.has(at) == is_wanted(axis[at], range) }
+
+  var positions = List<Int>()
+  for at, coordinate in axis {
+    if range is some(r) and not (min(r.from, r.to) <= coordinate <= max(r.from, r.to)) { continue }
+    positions.push(at)
+  }
+
+  positions
+}
+
+spec fn is_wanted(coordinate: Coordinate, range: Range?) -> Bool {
+  ends = range else return true
+  ends.from <= coordinate <= ends.to or ends.to <= coordinate <= ends.from
+}
