@@ -1,0 +1,93 @@
+// Cuts a run into chunks. Each field is cut into *bands* of rows, and each band into square
+// *tiles*, which are smaller at the field's last rows and columns. A chunk is one tile's values.
+import json { Json }
+import xxh
+import ./grids { Grid, value_size }
+import ./run_files { RunFile }
+
+pub type Side = Int where it >= 1
+
+pub const default_side: Side = 256  // A whole chunk then takes 256 KiB.
+
+pub data Tiling { fields: Size, rows: Size, columns: Size, side: Side }
+pub data Band { field: Int, index: Int }
+
+pub fn Tiling.of(grid: Grid, side: Side) -> Tiling {
+  Tiling {
+    fields: grid.field_count(),
+    rows: grid.latitudes.size,
+    columns: grid.longitudes.size,
+    side,
+  }
+}
+
+pub fn Tiling.bands_per_field(self) -> Int { @rows.ceil_div(@side) }
+pub fn Tiling.tiles_per_band(self) -> Int { @columns.ceil_div(@side) }
+pub fn Tiling.height(self, band: Band) -> Int { min(@side, @rows - band.index * @side) }
+pub fn Tiling.width(self, tile: Int) -> Int { min(@side, @columns - tile * @side) }
+
+// Lists the bands in the order of their chunks' numbers.
+pub fn Tiling.bands(self) -> List<Band> {
+  var bands = List<Band>()
+  for field in 0..@fields {
+    for index in 0..@bands_per_field() { bands.push(Band { field, index }) }
+  }
+
+  bands
+}
+
+// Returns a chunk's number, which names its file and is its place in the manifest.
+pub fn Tiling.number(self, band: Band, tile: Int) -> Int {
+  (band.field * @bands_per_field() + band.index) * @tiles_per_band() + tile
+}
+
+pub proof fn chunks_never_share_a_number(
+  tiling: Tiling,
+  a: Band,
+  a_tile: Int,
+  b: Band,
+  b_tile: Int,
+) {
+  require 0 <= a.index < tiling.bands_per_field(), 0 <= a_tile < tiling.tiles_per_band()
+  require 0 <= b.index < tiling.bands_per_field(), 0 <= b_tile < tiling.tiles_per_band()
+
+  claim if tiling.number(a, a_tile) == tiling.number(b, b_tile) { a == b and a_tile == b_tile }
+}
+
+pub fn Tiling.read_band(self, input: RunFile, band: Band) -> List<u8> {
+  input.read_rows(band.field, band.index * @side, @height(band))
+}
+
+// Returns one chunk of a band's rows.
+pub fn Tiling.cut(self, rows: [u8], tile: Int) -> List<u8> {
+  from = tile * @side * value_size
+  to = from + @width(tile) * value_size
+  var chunk = List<u8>()
+  for row in rows.chunks(@columns * value_size) { chunk.extend(row[from..to]) }
+  chunk
+}
+
+pub fn checksum(bytes: [u8]) -> u64 { xxh.xxh64(bytes) }
+
+// All that a reader needs to find a run's chunks, and to tell that they're the right ones.
+pub data Manifest { grid: Grid, side: Side, checksums: List<u64> }
+
+pub Manifest is Json { is_saved = true }
+
+// Reads the whole input, and works out what its chunks will be.
+pub fn Manifest.of(input: RunFile, side: Side) -> Manifest {
+  tiling = Tiling.of(input.grid, side)
+  var checksums = List<u64>()
+  for band in tiling.bands() {
+    rows = tiling.read_band(input, band)
+    for tile in 0..tiling.tiles_per_band() { checksums.push(checksum(tiling.cut(rows, tile))) }
+  }
+
+  Manifest { grid: input.grid, side, checksums }
+}
+
+pub fn Manifest.tiling(self) -> Tiling { Tiling.of(@grid, @side) }
+
+pub fn Manifest.matches(self, number: Int, chunk: [u8]) -> Bool {
+  checksum(chunk) == @checksums[number]
+}
