@@ -1,0 +1,51 @@
+// Copies a run file into a store, and keeps the chunks that are already right.
+import tasks
+import ./chunks { Band, Manifest, Side }
+import ./run_files { BadInput, RunFile }
+import ./store { Run, Store }
+
+// Most of an ingest's time is spent waiting for syncs, and a disk can do several of those together.
+const bands_at_once = 16
+
+pub data Summary { written: Int, kept: Int }
+
+// There's no record of progress to go stale. The input says what each chunk has to be, and the
+// chunk's own file says whether it's done.
+pub fn ingest(store: Store, input: RunFile, side: Side) -> Summary {
+  run = store.run(input.grid.run)
+  store.make_folders(run)
+  _lock = run.lock()
+
+  // From here on, an earlier input with this name can't be published by mistake.
+  run.remove_manifest()
+  manifest = Manifest.of(input, side)
+
+  bands = manifest.tiling().bands()
+  written = tasks.map(bands, bands_at_once, band => complete_band(run, manifest, input, band)).sum()
+
+  run.remove_leftovers(manifest)
+  run.sync_chunk_names()
+  run.save_manifest(manifest)
+  Summary { written, kept: manifest.checksums.size - written }
+}
+
+// Writes the band's chunks that aren't intact, and returns how many those were.
+fn complete_band(run: Run, manifest: Manifest, input: RunFile, band: Band) -> Int {
+  tiling = manifest.tiling()
+  var needed = List<Int>()
+  for tile in 0..tiling.tiles_per_band() {
+    if run.intact_chunk(manifest, tiling.number(band, tile)) is none { needed.push(tile) }
+  }
+
+  if needed.is_empty() { return 0 }
+
+  rows = tiling.read_band(input, band)
+  for tile in needed {
+    number = tiling.number(band, tile)
+    chunk = tiling.cut(rows, tile)
+    if not manifest.matches(number, chunk) { fail BadInput.changed }
+    run.save_chunk(number, chunk)
+  }
+
+  needed.size
+}
