@@ -2,7 +2,7 @@
 import tasks
 import ./chunks { Band, Manifest, Side }
 import ./run_files { BadInput, RunFile }
-import ./store { Run, Store }
+import ./store { Problem, Run, Store }
 
 // Most of an ingest's time is spent waiting for syncs, and a disk can do several of those together.
 const bands_at_once = 16
@@ -15,6 +15,7 @@ pub fn ingest(store: Store, input: RunFile, side: Side) -> Summary {
   run = store.run(input.grid.run)
   store.make_folders(run)
   _lock = run.lock()
+  if store.read_catalog().find(run.name) is not none { fail Problem.already_published(run.name) }
 
   // From here on, an earlier input with this name can't be published by mistake.
   run.remove_manifest()
@@ -24,7 +25,7 @@ pub fn ingest(store: Store, input: RunFile, side: Side) -> Summary {
   written = tasks.map(bands, bands_at_once, band => complete_band(run, manifest, input, band)).sum()
 
   run.remove_leftovers(manifest)
-  run.sync_chunk_names()
+  run.sync_names()
   run.save_manifest(manifest)
   Summary { written, kept: manifest.checksums.size - written }
 }

@@ -3,7 +3,9 @@
 import cli
 import io
 import ./chunks
+import ./grids { RunName }
 import ./ingest
+import ./publish
 import ./run_files
 import ./store { Store }
 
@@ -11,8 +13,9 @@ import ./store { Store }
 data Options { store: cli.File, command: Command }
 
 type Command =
-  // copy a run file in, or finish an ingest that was killed
-  | ingest(file: cli.File, IngestOptions)
+  | ingest(file: cli.File, IngestOptions)  // copy a run file in, or finish an interrupted ingest
+  | publish(run: RunName)                  // check every chunk of a run, and show it to readers
+  | list                                   // list the published runs
 
 data IngestOptions {
   tile: chunks.Side = chunks.default_side,  // cut each field into chunks of N by N points
@@ -31,6 +34,19 @@ fn run(options: Options) {
         "ingested {input.grid.run}: {summary.written} chunks written, {summary.kept} kept"
       )
     }
+    :publish(name) => {
+      publish.publish(store, name)
+      Console.print("published {name}")
+    }
+    :list => list_runs(store)
+  }
+}
+
+fn list_runs(store: Store) {
+  catalog = store.read_catalog()
+  latest = catalog.latest()
+  for entry in catalog.entries.sorted_by(entry => entry.issued) {
+    Console.print("{entry.run} {entry.issued}{if entry == latest { " latest" } else { "" }}")
   }
 }
 

@@ -80,3 +80,70 @@ test "bad input leaves the store as it was" with scenarios {
     expect files_in("s") == before
   })
 }
+
+fn publish_sample(sample: Sample) {
+  write_file("{sample.run}.grid", sample.file())
+  _ = output_of("s ingest {sample.run}.grid --tile 2")
+  expect output_of("s publish {sample.run}") == "published {sample.run}\n"
+}
+
+// Flips a bit in the last byte of a file.
+fn damage(path: Str) {
+  var contents = read_file_bytes(path) else panic("the file is there")
+  contents[contents.size - 1] ^= 1
+  write_file(path, contents)
+}
+
+test "only published runs are listed, in the order they were issued" with scenarios {
+  with_tool(() => {
+    expect run_command("s list") == refusal("\"s\": no such file or folder")
+    _ = output_of(ingest_a)
+    expect output_of("s list") == ""
+    publish_sample(Sample { run: "noon", issued: "2027-01-06T12:00:00Z" })
+    publish_sample(Sample { run: "dawn", issued: "2027-01-06T07:00:00+01:00" })
+    expect output_of("s list")
+      == "dawn 2027-01-06T06:00:00.000Z\nnoon 2027-01-06T12:00:00.000Z latest\n"
+  })
+}
+
+test "a run that isn't whole can't be published" with scenarios {
+  with_tool(() => {
+    expect run_command("s publish a") == refusal("run a hasn't been ingested")
+    _ = output_of(ingest_a)
+    number = each(0..4)
+    chunk = "s/runs/a/chunks/{number}"
+    if each(true, false) { damage(chunk) } else { remove_file(chunk) }
+    expect run_command("s publish a")
+      == refusal("chunk {number} of run a is missing or damaged: ingest the run again")
+    damage("s/runs/a/manifest")
+    expect run_command("s publish a")
+      == refusal("the manifest of run a is missing or damaged: ingest the run again")
+    remove_file("s/runs/a/manifest")
+    expect run_command("s publish a") == refusal("run a is incomplete: ingest it again")
+    expect output_of("s list") == ""
+  })
+}
+
+test "a published run isn't changed by another publish or by other input" with scenarios {
+  with_tool(() => {
+    publish_sample(Sample {})
+    before = files_in("s")
+    expect output_of("s publish a") == "published a\n"
+    write_file("a.grid", Sample { first_value: 100 }.file())
+    expect run_command(ingest_a) == refusal("run a is already published")
+    expect files_in("s") == before
+  })
+}
+
+test "a damaged catalog is reported, and can be rebuilt" with scenarios {
+  with_tool(() => {
+    publish_sample(Sample {})
+    before = files_in("s")
+    damage("s/catalog")
+    expect run_command(each("s list", "s publish a", ingest_a))
+      == refusal("the catalog is damaged: remove it, and publish each run again")
+    remove_file("s/catalog")
+    _ = output_of("s publish a")
+    expect files_in("s") == before
+  })
+}

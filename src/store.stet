@@ -1,10 +1,12 @@
 // Knows where a store's files are, and is the only module that reads or writes them.
 //
+//     catalog              the Catalog. Replacing this file is what publishes a run
 //     runs/NAME/chunks/N   the values of chunk N
 //     runs/NAME/manifest   the run's Manifest, which is saved after all of its chunks
 import io
 import json
-import ./chunks { Manifest }
+import ./catalog { Catalog, Entry }
+import ./chunks { Manifest, checksum }
 import ./grids { RunName }
 import ./sealed
 
@@ -13,13 +15,64 @@ pub type Store { folder: Path }
 // A run's folder, which needn't exist yet.
 pub type Run { pub readonly name: RunName, folder: Path }
 
+pub type Problem =
+  | not_ingested(RunName)
+  | unfinished(RunName)
+  | already_published(RunName)
+  | damaged_chunk(RunName, Int)
+  | damaged_manifest(RunName)
+  | damaged_catalog
+
+pub Problem is Shown {
+  fn text(self) -> LogLine {
+    match self {
+      :not_ingested(run) => "run {run} hasn't been ingested"
+      :unfinished(run) => "run {run} is incomplete: ingest it again"
+      :already_published(run) => "run {run} is already published"
+      :damaged_chunk(run, number) =>
+        "chunk {number} of run {run} is missing or damaged: ingest the run again"
+      :damaged_manifest(run) =>
+        "the manifest of run {run} is missing or damaged: ingest the run again"
+      :damaged_catalog => "the catalog is damaged: remove it, and publish each run again"
+    }
+  }
+}
+
 pub fn Store.new(folder: Path) -> Store { Store { folder } }
 
 pub fn Store.run(self, name: RunName) -> Run { Run { name, folder: "{@folder}/runs/{name}" } }
 
+fn Store.catalog_path(self) -> Path { "{@folder}/catalog" }
 fn Run.chunks_folder(self) -> Path { "{@folder}/chunks" }
 fn Run.chunk_path(self, number: Int) -> Path { "{@folder}/chunks/{number}" }
 fn Run.manifest_path(self) -> Path { "{@folder}/manifest" }
+
+fn read_if_there(path: Path) -> List<u8>? {
+  io.read(path) catch io.Error { reason: :missing, .. } { none }
+}
+
+pub fn Store.read_catalog(self) -> Catalog {
+  file = read_if_there(@catalog_path()) else {
+    // A mistyped folder shouldn't pass for a store with no runs.
+    if not io.exists(@folder) { fail io.error(@folder, :missing) }
+    return Catalog {}
+  }
+
+  json.decode_saved<Catalog>(sealed.unseal(file) else fail Problem.damaged_catalog)
+}
+
+// This saves the catalog even if it already had the run, since the publish that added it may have
+// been killed before the catalog was durable.
+pub fn Store.add_to_catalog(self, entry: Entry) {
+  _lock = io.lock("{@folder}/")
+  var catalog = @read_catalog()
+  catalog.add(entry)
+  @save_catalog(catalog)
+}
+
+fn Store.save_catalog(self, catalog: Catalog) {
+  io.save(@catalog_path(), sealed.seal(json.encode(catalog)))
+}
 
 // Each level has a call of its own, which makes its name durable even if a killed ingest made it.
 pub fn Store.make_folders(self, run: Run) {
@@ -34,8 +87,12 @@ pub fn Run.lock(self) -> io.Lock { io.lock("{@folder}/") }
 
 // Returns a chunk's values, or none if its file is missing or isn't what the manifest lists.
 pub fn Run.intact_chunk(self, manifest: Manifest, number: Int) -> List<u8>? {
-  chunk = io.read(@chunk_path(number)) catch io.Error { reason: :missing, .. } { return none }
+  chunk = try read_if_there(@chunk_path(number))
   if manifest.matches(number, chunk) { chunk } else { none }
+}
+
+pub fn Run.read_chunk(self, manifest: Manifest, number: Int) -> List<u8> {
+  @intact_chunk(manifest, number) else fail Problem.damaged_chunk(@name, number)
 }
 
 // A chunk gets its name only after its bytes are synced. One sync at the end of an ingest would be
@@ -52,8 +109,19 @@ pub fn Run.remove_leftovers(self, manifest: Manifest) {
   }
 }
 
-// Makes the chunks' names durable. An ingest may have been killed just before it did that for one.
-pub fn Run.sync_chunk_names(self) { io.sync(@chunks_folder()) }
+// Makes the names of the run's files durable. An ingest may have been killed just before it did
+// that for one of them.
+pub fn Run.sync_names(self) {
+  io.sync(@chunks_folder())
+  io.sync(@folder)
+}
+
+// Returns the manifest and its fingerprint, or none if the last ingest didn't finish.
+pub fn Run.read_manifest(self) -> (Manifest, u64)? {
+  file = try read_if_there(@manifest_path())
+  contents = sealed.unseal(file) else fail Problem.damaged_manifest(@name)
+  (json.decode_saved<Manifest>(contents), checksum(contents))
+}
 
 pub fn Run.save_manifest(self, manifest: Manifest) {
   io.save(@manifest_path(), sealed.seal(json.encode(manifest)))
