@@ -54,3 +54,8 @@ pub fn Grid.byte_count(self) -> Int? {
 }
 
 pub fn Grid.field_count(self) -> Int { @variables.size * @hours.size * @levels.size }
+
+// Takes a position on each of the first three axes.
+pub fn Grid.field_number(self, variable: Int, hour: Int, level: Int) -> Int {
+  (variable * @hours.size + hour) * @levels.size + level
+}

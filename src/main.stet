@@ -2,11 +2,15 @@
 // failure.
 import cli
 import io
+import ./axes { Range }
 import ./chunks
-import ./grids { RunName }
+import ./grids { RunName, VariableName }
 import ./ingest
+import ./longitudes { Arc }
+import ./output
 import ./publish
 import ./run_files
+import ./slices { Query }
 import ./store { Store }
 
 // Keeps weather forecast runs in the folder STORE, and serves slices of them.
@@ -16,13 +20,43 @@ type Command =
   | ingest(file: cli.File, IngestOptions)  // copy a run file in, or finish an interrupted ingest
   | publish(run: RunName)                  // check every chunk of a run, and show it to readers
   | list                                   // list the published runs
+  | slice(SliceOptions)                    // print part of a published run
 
 data IngestOptions {
   tile: chunks.Side = chunks.default_side,  // cut each field into chunks of N by N points
 }
 
+data SliceOptions {
+  run: RunName?,                  // the run to read, in place of the latest
+  variables: List<VariableName>,  // only this variable, or these if it's repeated
+  hours: Range?,                  // only these hours after the run was issued
+  levels: Range?,                 // only these levels
+  latitudes: Range?,              // only these degrees north
+  longitudes: Arc?,               // only these degrees east, such as 170:-170
+}
+
 Options is cli.Cli { store as "STORE", command as "COMMAND" }
 IngestOptions is cli.Cli { tile as "--tile N" }
+
+SliceOptions is cli.Cli {
+  run as "--run NAME",
+  variables as "--variable NAME",
+  hours as "--hours FROM:TO",
+  levels as "--levels FROM:TO",
+  latitudes as "--lat SOUTH:NORTH",
+  longitudes as "--lon WEST:EAST"
+}
+
+fn SliceOptions.query(self) -> Query {
+  Query {
+    run: @run,
+    variables: @variables,
+    hours: @hours,
+    levels: @levels,
+    latitudes: @latitudes,
+    longitudes: @longitudes,
+  }
+}
 
 fn run(options: Options) {
   store = Store(options.store.path())
@@ -39,6 +73,7 @@ fn run(options: Options) {
       Console.print("published {name}")
     }
     :list => list_runs(store)
+    :slice(asked) => output.print(slices.open(store, asked.query()))
   }
 }
 

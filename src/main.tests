@@ -147,3 +147,58 @@ test "a damaged catalog is reported, and can be rebuilt" with scenarios {
     expect files_in("s") == before
   })
 }
+
+const csv_header = "run,variable,hour,level,latitude,longitude,value\n"
+
+test "a slice runs west to east across the date line" with scenarios {
+  with_tool(() => {
+    publish_sample(Sample { variables: ["t", "wind"], hours: [0, 6], levels: [850, 500] })
+    expect output_of("s slice --variable wind --hours 1:9 --levels 850 --lat -10:0 --lon 60:-170")
+      == csv_header
+        + "a,wind,6,850,0,60,59\na,wind,6,850,0,-180,57\n"
+        + "a,wind,6,850,-10,60,62\na,wind,6,850,-10,-180,60\n"
+    expect output_of("s slice {each("--hours 1:5", "--levels 1", "--lat 1:9", "--lon 0:1")}")
+      == csv_header
+    expect run_command("s slice --variable rain") == refusal("run a has no variable rain")
+  })
+}
+
+test "a slice comes from the named run or the latest, and never an unpublished one" with scenarios {
+  with_tool(() => {
+    _ = output_of(ingest_a)
+    expect run_command("s slice") == refusal("no run has been published")
+    expect run_command("s slice --run a") == refusal("no published run is named a")
+    publish_sample(Sample { run: "new", issued: "2027-01-05T12:00:00Z", first_value: 100 })
+    publish_sample(Sample { run: "old", issued: "2027-01-05T06:00:00Z", first_value: 200 })
+    corner = "s slice --lat 10 --lon 180"
+    expect output_of(corner) == csv_header + "new,t,0,850,10,-180,100\n"
+    expect output_of("{corner} --run old") == csv_header + "old,t,0,850,10,-180,200\n"
+  })
+}
+
+test "a damaged chunk stops the slices that need it before they print, and no others"
+    with scenarios {
+  with_tool(() => {
+    publish_sample(Sample {})
+    damage("s/runs/a/chunks/3")
+    expect run_command("s slice")
+      == refusal("chunk 3 of run a is missing or damaged: ingest the run again")
+    expect output_of("s slice --lat -10 --lon -60") == csv_header + "a,t,0,850,-10,-60,7\n"
+  })
+}
+
+test "another run's files never pass for this one's" with scenarios {
+  with_tool(() => {
+    publish_sample(Sample {})
+    publish_sample(Sample { run: "b", first_value: 100 })
+    for path, contents in files_in("s/runs/b/chunks") {
+      write_file("s/runs/a/chunks/{path}", contents)
+    }
+
+    expect run_command("s slice --run a")
+      == refusal("chunk 0 of run a is missing or damaged: ingest the run again")
+    write_file("s/runs/a/manifest", files_in("s/runs/b")["manifest"])
+    expect run_command("s slice --run a")
+      == refusal("the manifest of run a is missing or damaged: ingest the run again")
+  })
+}

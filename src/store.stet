@@ -7,7 +7,7 @@ import io
 import json
 import ./catalog { Catalog, Entry }
 import ./chunks { Manifest, checksum }
-import ./grids { RunName }
+import ./grids { RunName, VariableName }
 import ./sealed
 
 pub type Store { folder: Path }
@@ -19,6 +19,9 @@ pub type Problem =
   | not_ingested(RunName)
   | unfinished(RunName)
   | already_published(RunName)
+  | not_published(RunName)
+  | nothing_published
+  | no_such_variable(RunName, VariableName)
   | damaged_chunk(RunName, Int)
   | damaged_manifest(RunName)
   | damaged_catalog
@@ -29,6 +32,9 @@ pub Problem is Shown {
       :not_ingested(run) => "run {run} hasn't been ingested"
       :unfinished(run) => "run {run} is incomplete: ingest it again"
       :already_published(run) => "run {run} is already published"
+      :not_published(run) => "no published run is named {run}"
+      :nothing_published => "no run has been published"
+      :no_such_variable(run, name) => "run {run} has no variable {name}"
       :damaged_chunk(run, number) =>
         "chunk {number} of run {run} is missing or damaged: ingest the run again"
       :damaged_manifest(run) =>
@@ -121,6 +127,13 @@ pub fn Run.read_manifest(self) -> (Manifest, u64)? {
   file = try read_if_there(@manifest_path())
   contents = sealed.unseal(file) else fail Problem.damaged_manifest(@name)
   (json.decode_saved<Manifest>(contents), checksum(contents))
+}
+
+// Fails unless the run's manifest is the one that was published.
+pub fn Run.published_manifest(self, entry: Entry) -> Manifest {
+  (manifest, fingerprint) = @read_manifest() else fail Problem.damaged_manifest(@name)
+  if fingerprint != entry.fingerprint { fail Problem.damaged_manifest(@name) }
+  manifest
 }
 
 pub fn Run.save_manifest(self, manifest: Manifest) {
