@@ -81,9 +81,9 @@ test "bad input leaves the store as it was" with scenarios {
   })
 }
 
-fn publish_sample(sample: Sample) {
+fn publish_sample(sample: Sample, tile: Int = 2) {
   write_file("{sample.run}.grid", sample.file())
-  _ = output_of("s ingest {sample.run}.grid --tile 2")
+  _ = output_of("s ingest {sample.run}.grid --tile {tile}")
   expect output_of("s publish {sample.run}") == "published {sample.run}\n"
 }
 
@@ -200,5 +200,105 @@ test "another run's files never pass for this one's" with scenarios {
     write_file("s/runs/a/manifest", files_in("s/runs/b")["manifest"])
     expect run_command("s slice --run a")
       == refusal("the manifest of run a is missing or damaged: ingest the run again")
+  })
+}
+
+type Few = Int where 1 <= it <= 4
+type Step = Int where -12 <= it <= 12
+type ColumnCount = Int where 1 <= it <= 6
+
+fn is_between(value: Int, a: Int, b: Int) -> Bool { a <= value <= b or b <= value <= a }
+
+// Walks east a degree at a time, and lists the columns that it passes.
+fn columns_passed(longitudes: [Int], west: Int, east: Int) -> List<Int> {
+  var passed = List<Int>()
+  for degree in west..west + 360 {
+    for column, longitude in longitudes {
+      if (longitude - degree) % 360 == 0 { passed.push(column) }
+    }
+
+    if east - west < 360 and (east - degree) % 360 == 0 { break }
+  }
+
+  passed
+}
+
+// Columns are 60 degrees apart and a Step is 30, so half of the boxes' edges are on a column.
+data Shape {
+  hours: Few,
+  levels: Few,
+  rows: Few,
+  columns: ColumnCount,
+  first_column: Step,
+  is_signed: Bool,
+  is_north_first: Bool,
+}
+
+fn Shape.sample(self) -> Sample {
+  seam = if @is_signed { -180 } else { 0 }
+  Sample {
+    variables: ["t", "wind"],
+    hours: List.filled_by(@hours, i => i + 1),
+    levels: List.filled_by(@levels, i => 4 - i),
+    latitudes: List.filled_by(@rows, i => if @is_north_first { 2 - i } else { i - 1 }),
+    longitudes: List.filled_by(@columns, i => (@first_column * 30 + i * 60).floor_mod(360) + seam),
+  }
+}
+
+test "a slice matches a plain model, whatever the grid, the tiles and the box" (
+  shape: Shape,
+  tile: Few,
+  only_wind: Bool,
+  ends: [Few; 6],
+  west: Step,
+  east: Step,
+) with scenarios {
+  sample = shape.sample()
+  [early, late, low, high, south, north] = ends
+  var expected: Text = csv_header, row_start = 0
+  for variable in sample.variables {
+    for hour in sample.hours {
+      for level in sample.levels {
+        for latitude in sample.latitudes {
+          is_wanted = (variable == "wind" or not only_wind)
+            and is_between(hour, early, late)
+            and is_between(level, low, high)
+            and is_between(latitude, south - 2, north - 2)
+          if is_wanted {
+            for column in columns_passed(sample.longitudes, west * 30, east * 30) {
+              point = "{hour},{level},{latitude},{sample.longitudes[column]}"
+              expected.add("a,{variable},{point},{row_start + column}\n")
+            }
+          }
+
+          row_start += shape.columns
+        }
+      }
+    }
+  }
+
+  with_tool(() => {
+    publish_sample(sample, tile)
+    query = "--hours {early}:{late} --levels {low}:{high} --lat {south - 2}:{north - 2}"
+      + " --lon {west * 30}:{east * 30}{if only_wind { " --variable wind" } else { "" }}"
+    expect output_of("s slice {query}") == expected
+  })
+}
+
+test "every box of whole Steps has the model's points" with scenarios {
+  longitudes: List<Int> = if each(true, false) {
+    [-180, -120, -60, 0, 60, 120]
+  } else {
+    [0, 60, 120, 180, 240, 300]
+  }
+
+  west = each(-12..=12) * 30
+  with_tool(() => {
+    publish_sample(Sample { latitudes: [0], longitudes }, 4)
+    for east in -360..=360 by 30 {
+      lines =
+        columns_passed(longitudes, west, east).map(at => "a,t,0,850,0,{longitudes[at]},{at}\n")
+      expect output_of("s slice --lon {west}:{east}") == csv_header + lines.join("")
+    }
   })
 }
