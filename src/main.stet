@@ -33,6 +33,7 @@ data SliceOptions {
   levels: Range?,                 // only these levels
   latitudes: Range?,              // only these degrees north
   longitudes: Arc?,               // only these degrees east, such as 170:-170
+  format: output.Format = :csv,   // print text, or the format that ingest reads
 }
 
 Options is cli.Cli { store as "STORE", command as "COMMAND" }
@@ -44,7 +45,8 @@ SliceOptions is cli.Cli {
   hours as "--hours FROM:TO",
   levels as "--levels FROM:TO",
   latitudes as "--lat SOUTH:NORTH",
-  longitudes as "--lon WEST:EAST"
+  longitudes as "--lon WEST:EAST",
+  format as "--format"
 }
 
 fn SliceOptions.query(self) -> Query {
@@ -73,7 +75,7 @@ fn run(options: Options) {
       Console.print("published {name}")
     }
     :list => list_runs(store)
-    :slice(asked) => output.print(slices.open(store, asked.query()))
+    :slice(asked) => output.print(slices.open(store, asked.query()), asked.format)
   }
 }
 

@@ -1,6 +1,6 @@
 // These tests run the real main on a simulated machine. The store is the folder s.
 import server/scenarios {
-  CommandResult, main_host, read_file_bytes, remove_file, run_command, write_file,
+  CommandResult, main_host, read_file_bytes, remove_file, run_command, start_command, write_file,
 }
 import ./samples { Sample }
 
@@ -300,5 +300,37 @@ test "every box of whole Steps has the model's points" with scenarios {
         columns_passed(longitudes, west, east).map(at => "a,t,0,850,0,{longitudes[at]},{at}\n")
       expect output_of("s slice --lon {west}:{east}") == csv_header + lines.join("")
     }
+  })
+}
+
+fn bytes_of(arguments: Str) -> List<u8> {
+  process = start_command(arguments)
+  expect process.wait_for_exit(1m) == 0
+  process.stdout_bytes()
+}
+
+test "a slice in the grid format is a run file with the same points" with scenarios {
+  with_tool(() => {
+    publish_sample(Sample { hours: [0, 6] })
+    query = each("", "--hours 6 --lat 0:10 --lon 60:-170", "--lon 0:360")
+    write_file("part.grid", bytes_of("s slice {query} --format grid"))
+    _ = output_of("copy ingest part.grid")
+    _ = output_of("copy publish a")
+    expect output_of("copy slice") == output_of("s slice {query}")
+  })
+}
+
+test "every bit of a value is kept, even if it isn't a number" with scenarios {
+  odd_values: List<u32> = [0x7fc0_1234, 0xff80_0000, 0x8000_0000, 0x4388_9333]
+  var values = List<u8>()
+  for bits in odd_values { values.put_le32(bits) }
+  file = Sample { latitudes: [0], longitudes: [0, 1, 2, 3] }.file()
+  with_tool(() => {
+    write_file("a.grid", concat([file[..file.size - values.size], values]))
+    _ = output_of(ingest_a)
+    _ = output_of("s publish a")
+    expect bytes_of("s slice --format grid").cut('\n').1 == values
+    expect output_of("s slice").lines().map(line => line.cut_last(',').1 else "").join(" ")
+      == "value NaN -Infinity 0 273.15"
   })
 }

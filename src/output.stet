@@ -1,14 +1,26 @@
 // Writes a slice out.
 import io
+import json
 import ./axes { written }
 import ./grids { value_size }
 import ./slices { Slice }
 
-pub fn print(slice: Slice) {
+// `grid` is the format of a run file.
+pub type Format = csv | grid
+
+pub fn print(slice: Slice, format: Format) {
   // A slice that stopped halfway could pass for a whole one, so find any damage before printing.
   slice.each_row((_, _, _) => {})
 
-  io.with_stdout(add => write_csv(slice, add))
+  io.with_stdout(add => match format {
+    :csv => write_csv(slice, add)
+    :grid => write_grid(slice, add)
+  })
+}
+
+fn write_grid(slice: Slice, add: fn([u8]) fails io.Error) {
+  add("{json.encode(slice.grid)}\n")
+  slice.each_row((_, _, values) => add(values))
 }
 
 // No cell needs quotes, since names can't have commas or quotes in them.
