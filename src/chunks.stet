@@ -86,6 +86,9 @@ pub fn Manifest.of(input: RunFile, side: Side) -> Manifest {
   Manifest { grid: input.grid, side, checksums }
 }
 
+// This is the checksum of the manifest as it's saved.
+pub fn Manifest.fingerprint(self) -> u64 { checksum(json.encode(self)) }
+
 pub fn Manifest.tiling(self) -> Tiling { Tiling.of(@grid, @side) }
 
 pub fn Manifest.matches(self, number: Int, chunk: [u8]) -> Bool {

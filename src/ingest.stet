@@ -15,11 +15,16 @@ pub fn ingest(store: Store, input: RunFile, side: Side) -> Summary {
   run = store.run(input.grid.run)
   store.make_folders(run)
   _lock = run.lock()
-  if store.read_catalog().find(run.name) is not none { fail Problem.already_published(run.name) }
+  published = store.read_catalog().find(run.name)
 
   // From here on, an earlier input with this name can't be published by mistake.
-  run.remove_manifest()
+  if published is none { run.remove_manifest() }
+
+  // A published run only accepts the input that it came from, which mends any damage.
   manifest = Manifest.of(input, side)
+  if published is some(entry) and entry.fingerprint != manifest.fingerprint() {
+    fail Problem.already_published(run.name)
+  }
 
   bands = manifest.tiling().bands()
   written = tasks.map(bands, bands_at_once, band => complete_band(run, manifest, input, band)).sum()

@@ -130,7 +130,8 @@ test "a published run isn't changed by another publish or by other input" with s
     before = files_in("s")
     expect output_of("s publish a") == "published a\n"
     write_file("a.grid", Sample { first_value: 100 }.file())
-    expect run_command(ingest_a) == refusal("run a is already published")
+    expect run_command(ingest_a)
+      == refusal("run a is already published, from other input or with another --tile")
     expect files_in("s") == before
   })
 }
@@ -332,5 +333,18 @@ test "every bit of a value is kept, even if it isn't a number" with scenarios {
     expect bytes_of("s slice --format grid").cut('\n').1 == values
     expect output_of("s slice").lines().map(line => line.cut_last(',').1 else "").join(" ")
       == "value NaN -Infinity 0 273.15"
+  })
+}
+
+test "ingesting a published run again mends it" with scenarios {
+  with_tool(() => {
+    publish_sample(Sample {})
+    before = files_in("s")
+    for path in ["s/runs/a/chunks/1", "s/runs/a/manifest"] {
+      if each(true, false) { damage(path) } else { remove_file(path) }
+    }
+
+    expect output_of(ingest_a) == "ingested a: 1 chunks written, 3 kept\n"
+    expect files_in("s") == before
   })
 }

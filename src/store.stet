@@ -31,7 +31,8 @@ pub Problem is Shown {
     match self {
       :not_ingested(run) => "run {run} hasn't been ingested"
       :unfinished(run) => "run {run} is incomplete: ingest it again"
-      :already_published(run) => "run {run} is already published"
+      :already_published(run) =>
+        "run {run} is already published, from other input or with another --tile"
       :not_published(run) => "no published run is named {run}"
       :nothing_published => "no run has been published"
       :no_such_variable(run, name) => "run {run} has no variable {name}"
