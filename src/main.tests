@@ -1,6 +1,8 @@
 // These tests run the real main on a simulated machine. The store is the folder s.
+import tasks
 import server/scenarios {
-  CommandResult, main_host, read_file_bytes, remove_file, run_command, start_command, write_file,
+  CommandResult, check_all_or_nothing, check_concurrent, main_host, power_loss, read_file_bytes,
+  remove_file, run_command, start_command, write_file,
 }
 import ./samples { Sample }
 
@@ -346,5 +348,111 @@ test "ingesting a published run again mends it" with scenarios {
 
     expect output_of(ingest_a) == "ingested a: 1 chunks written, 3 kept\n"
     expect files_in("s") == before
+  })
+}
+
+const reads: List<Text> = ["s list", "s slice", "s slice --run a", "s slice --run b"]
+
+fn chunks_in(store: Str) -> Map<Text, List<u8>> { files_in("{store}/runs/a/chunks") }
+
+// `simulate` tries a kill, a power loss and a failing disk at each of the ingest's file operations.
+test "an interrupted ingest keeps its intact chunks, and ends the same" with scenarios {
+  with_tool(() => {
+    _ = output_of("fresh ingest a.grid --tile 2")
+    _ = output_of("fresh publish a")
+    if each(false, true) {
+      write_file("old.grid", Sample { first_value: 100 }.file())
+      _ = output_of("s ingest old.grid --tile 1")
+    }
+
+    simulate(() => { _ = run_command(ingest_a) })
+    expect run_command("s slice --run a").stdout == ""
+
+    left = chunks_in("s")
+    intact = chunks_in("fresh").count((name, contents) => left.get(name) == contents)
+    expect output_of(ingest_a) == "ingested a: {4 - intact} chunks written, {intact} kept\n"
+    _ = output_of("s publish a")
+    power_loss()
+    expect files_in("s") == files_in("fresh")
+  })
+}
+
+test "whatever fails, a published run is whole after a power loss" with scenarios {
+  with_tool(() => {
+    _ = output_of("fresh ingest a.grid --tile 2")
+    _ = output_of("fresh publish a")
+    simulate(() => {
+      _ = run_command(ingest_a)
+      _ = run_command("s publish a")
+    })
+
+    // This publishes whatever the faults have left, if it can.
+    is_published = run_command("s publish a").exit_code == 0
+    expect is_published or run_command("s list").stdout == ""
+    power_loss()
+    if is_published { expect output_of("s slice") == output_of("fresh slice") }
+  })
+}
+
+test "whatever fails, a publish happens completely or not at all" with scenarios {
+  with_tool(() => {
+    publish_sample(Sample { run: "b", first_value: 100 })
+    _ = output_of(ingest_a)
+    check_all_or_nothing("s publish a", reads: reads)
+  })
+}
+
+test "whatever fails, ingesting a published run again does it no harm" with scenarios {
+  with_tool(() => {
+    publish_sample(Sample {})
+    before = output_of("s slice")
+    write_file("a.grid", Sample { first_value: each(0, 100) }.file())
+    simulate(() => { _ = run_command(ingest_a) })
+    power_loss()
+    expect output_of("s slice") == before
+  })
+}
+
+table Concurrent | arguments: Str {
+  ingest         | ingest_a
+  replace        | "s ingest other.grid --tile 2"
+  publish        | "s publish a"
+  publish_next   | "s publish next"
+  slice          | "s slice"
+  list           | "s list"
+}
+
+test "two commands at once act as if one ran after the other" with scenarios {
+  (first, second) = (each(Concurrent.all), each(Concurrent.all))
+  with_tool(() => {
+    publish_sample(Sample { run: "b", first_value: 100 })
+    write_file("other.grid", Sample { first_value: 200 }.file())
+    write_file("next.grid", Sample { run: "next", first_value: 300 }.file())
+    _ = output_of("s ingest next.grid --tile 2")
+    _ = output_of(ingest_a)
+    check_concurrent(first.arguments, second.arguments)
+  })
+}
+
+test "two inputs that race for one name are never mixed" with scenarios {
+  with_tool(() => {
+    write_file("other.grid", Sample { first_value: 200 }.file())
+    var whole_slices = List<Text>()
+    for name in ["a", "other"] {
+      _ = output_of("only-{name} ingest {name}.grid")
+      _ = output_of("only-{name} publish a")
+      whole_slices.push(output_of("only-{name} slice"))
+    }
+
+    seen = simulate(only: [:slow, :process_crash], () => tasks.map(["a", "other"], name => {
+      _ = run_command("s ingest {name}.grid --tile 2")
+      _ = run_command("s publish a")
+      run_command("s slice")
+    }))
+
+    // Whoever got a slice got the same one as a later reader does.
+    for slice in seen.filter(ended => ended.exit_code == 0) {
+      expect whole_slices.has(slice.stdout) and slice.stdout == output_of("s slice")
+    }
   })
 }
