@@ -29,6 +29,7 @@ pub fn ingest(store: Store, input: RunFile, side: Side) -> Summary {
   bands = manifest.tiling().bands()
   written = tasks.map(bands, bands_at_once, band => complete_band(run, manifest, input, band)).sum()
 
+  input.check_unchanged()
   run.remove_leftovers(manifest)
   run.sync_names()
   run.save_manifest(manifest)

@@ -4,7 +4,7 @@ import json
 import system
 import ./grids { Grid, value_size }
 
-pub type RunFile { pub readonly grid: Grid, file: io.File, values_at: Int }
+pub type RunFile { pub readonly grid: Grid, file: io.File, opened_as: io.Stat, values_at: Int }
 
 pub type BadInput =
   | no_header
@@ -31,7 +31,8 @@ pub BadInput is Shown {
 // Fails unless the file has exactly the values that its header describes.
 pub fn open(path: Path) -> RunFile {
   file = io.open(path)
-  if file.stat().kind is not :file { fail file.error(:not_file) }
+  opened_as = file.stat()
+  if opened_as.kind is not :file { fail file.error(:not_file) }
 
   header = read_header(file)
   grid = json.decode_strict<Grid>(header) catch e { fail BadInput.bad_header(e) }
@@ -40,7 +41,7 @@ pub fn open(path: Path) -> RunFile {
 
   found = file.size() - header.size
   if found != expected { fail BadInput.wrong_size(expected, found) }
-  RunFile { grid, file, values_at: header.size }
+  RunFile { grid, file, opened_as, values_at: header.size }
 }
 
 // Returns the first line, with its newline. It gives up at a zero byte, which JSON never has, so
@@ -62,4 +63,10 @@ pub fn RunFile.read_rows(self, field: Int, first_row: Int, count: Int) -> List<u
   row_size = @grid.longitudes.size * value_size
   at = @values_at + (field * @grid.latitudes.size + first_row) * row_size
   @file.read_exact(at, count * row_size) else fail BadInput.changed
+}
+
+// Fails if the file was written since it was opened, as what was read may then be part old and
+// part new.
+pub fn RunFile.check_unchanged(self) {
+  if @file.stat() != @opened_as { fail BadInput.changed }
 }

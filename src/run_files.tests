@@ -63,3 +63,11 @@ test "a damaged file is refused, or else all of its rows can be read" (position:
     _ = input.read_rows(field, 0, input.grid.latitudes.size)
   }
 }
+
+test "a file that's written while it's open is noticed" {
+  input = open_bytes("{header}\n{values}")
+  input.check_unchanged()
+  Fs.time += 1_000_000_000
+  io.open_to_write("in").write_at(header.size + 1, "zzzz")
+  expect input.check_unchanged() fails BadInput.changed
+}
