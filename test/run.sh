@@ -2,10 +2,32 @@
 # Tests the output and exit codes of the built program, $PROGRAM. It runs in an empty folder.
 set -eu
 
+expect_exit() {
+  expected=$1
+  shift
+  code=0
+  "$PROGRAM" "$@" > out 2> err || code=$?
+  [ "$code" = "$expected" ] || { echo "$*: exited with $code: $(cat err)"; exit 1; }
+}
+
+expect_output() {
+  printf '%s\n' "$@" | diff - out
+}
+
 # Four values, each of which is the float 1.
 printf '%s' '{"run":"a","issued":"2027-01-06T00:00:00Z","variables":["t"],"hours":[0],' > a.grid
 printf '%s\n' '"levels":[850],"latitudes":[0],"longitudes":[-180,-90,0,90]}' >> a.grid
 for _ in 1 2 3 4; do printf '\000\000\200\077' >> a.grid; done
 
-test "$("$PROGRAM" deep/store ingest a.grid --tile 2)" = 'ingested a: 2 chunks written, 0 kept'
-test "$("$PROGRAM" deep/store ingest a.grid --tile 2)" = 'ingested a: 0 chunks written, 2 kept'
+expect_exit 0 deep/store ingest a.grid --tile 2
+expect_output 'ingested a: 2 chunks written, 0 kept'
+expect_exit 0 deep/store ingest a.grid --tile 2
+expect_output 'ingested a: 0 chunks written, 2 kept'
+expect_exit 1 deep/store slice
+expect_exit 0 deep/store publish a
+expect_exit 0 deep/store slice --lon 90:-180
+expect_output run,variable,hour,level,latitude,longitude,value a,t,0,850,0,90,1 a,t,0,850,0,-180,1
+
+expect_exit 2 deep/store slice --lon 0:361
+expect_exit 2 deep/store publish ../a
+expect_exit 1 deep/store ingest deep
