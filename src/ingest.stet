@@ -51,7 +51,7 @@ fn complete_band(run: Run, manifest: Manifest, input: RunFile, band: Band) -> In
     number = tiling.number(band, tile)
     chunk = tiling.cut(rows, tile)
     if not manifest.matches(number, chunk) { fail BadInput.changed }
-    run.save_chunk(number, chunk)
+    run.save_chunk(manifest, number, chunk)
   }
 
   needed.size

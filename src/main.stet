@@ -13,6 +13,10 @@ import ./run_files
 import ./slices { Query }
 import ./store { Store }
 
+// The catalog is written in just one way, which begins by checking the run's chunks.
+claim never uses Store.save_catalog except [Store.add_to_catalog]
+claim never uses Store.add_to_catalog except [publish.publish]
+
 // Keeps weather forecast runs in the folder STORE, and serves slices of them.
 data Options { store: cli.File, command: Command }
 

@@ -6,11 +6,28 @@ import ./store { Problem, Run, Store }
 
 // It's safe to publish a run again. That checks its chunks, and changes nothing.
 pub fn publish(store: Store, name: RunName) {
+  // A run enters the catalog only after each chunk of its manifest was found intact.
+  claim before Store.add_to_catalog(_, entry) {
+    entry.run == name
+      and any Run.read_manifest(checked) returned some((listed, sum)) {
+        checked.name == name
+          and entry.fingerprint == sum
+          and Run.sync_names(checked) returned _
+          and every at in 0..listed.checksums.size {
+            Run.read_chunk(checked, listed, at) returned _
+          }
+      }
+  }
+
   run = store.run(name)
   _lock = run.lock() catch io.Error { reason: :missing, .. } { fail Problem.not_ingested(name) }
 
   (manifest, fingerprint) = run.read_manifest() else fail Problem.unfinished(name)
-  for number in 0..manifest.checksums.size { _ = run.read_chunk(manifest, number) }
+  for number in 0..manifest.checksums.size {
+    invariant every at in 0..number { Run.read_chunk(run, manifest, at) returned _ }
+
+    _ = run.read_chunk(manifest, number)
+  }
 
   run.sync_names()
   store.add_to_catalog(Entry { run: name, issued: manifest.grid.issued, fingerprint })

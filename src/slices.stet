@@ -30,6 +30,21 @@ pub type Slice {
 }
 
 pub fn open(store: Store, query: Query) -> Slice {
+  // A slice comes from one run in the catalog: the one that's named, or else the latest.
+  claim if succeeds {
+    any Store.read_catalog(_) returned published {
+      any chosen in published.entries {
+        chosen.run == result.run.name
+          and Run.published_manifest(result.run, chosen) returned _
+          and if query.run is some(asked) {
+            chosen.run == asked
+          } else {
+            every other in published.entries { other.issued <= chosen.issued }
+          }
+      }
+    }
+  }
+
   catalog = store.read_catalog()
   entry = if query.run is some(name) {
     catalog.find(name) else fail Problem.not_published(name)

@@ -71,6 +71,12 @@ pub fn Store.read_catalog(self) -> Catalog {
 // This saves the catalog even if it already had the run, since the publish that added it may have
 // been killed before the catalog was durable.
 pub fn Store.add_to_catalog(self, entry: Entry) {
+  // No published run is dropped from the catalog or replaced in it.
+  claim before Store.save_catalog(_, now) {
+    last Store.read_catalog(_) returned was
+      and (now.entries == was.entries or now.entries == was.entries + [entry])
+  }
+
   _lock = io.lock("{@folder}/")
   var catalog = @read_catalog()
   catalog.add(entry)
@@ -99,13 +105,20 @@ pub fn Run.intact_chunk(self, manifest: Manifest, number: Int) -> List<u8>? {
 }
 
 pub fn Run.read_chunk(self, manifest: Manifest, number: Int) -> List<u8> {
+  claim if succeeds { checksum(result) == manifest.checksums[number] }
+
   @intact_chunk(manifest, number) else fail Problem.damaged_chunk(@name, number)
 }
 
 // A chunk gets its name only after its bytes are synced. One sync at the end of an ingest would be
 // quicker, but if it failed, the lost bytes would still read back and the next ingest would keep
 // them.
-pub fn Run.save_chunk(self, number: Int, chunk: [u8]) { io.save(@chunk_path(number), chunk) }
+pub fn Run.save_chunk(self, manifest: Manifest, number: Int, chunk: [u8]) {
+  proved require 0 <= number < manifest.checksums.size
+  proved require checksum(chunk) == manifest.checksums[number]
+
+  io.save(@chunk_path(number), chunk)
+}
 
 // Removes what isn't one of the manifest's chunks, such as a killed ingest's temporary files, or
 // the last chunks of an earlier and larger input.
@@ -119,6 +132,10 @@ pub fn Run.remove_leftovers(self, manifest: Manifest) {
 // Makes the names of the run's files durable. An ingest may have been killed just before it did
 // that for one of them.
 pub fn Run.sync_names(self) {
+  claim if succeeds {
+    io.sync(@chunks_folder()) returned _ and io.sync(@folder) returned _
+  }
+
   io.sync(@chunks_folder())
   io.sync(@folder)
 }
