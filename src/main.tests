@@ -456,3 +456,19 @@ test "two inputs that race for one name are never mixed" with scenarios {
     }
   })
 }
+
+test "a run's folder that was copied in by hand can't be published as another run" with scenarios {
+  with_tool(() => {
+    write_file("other.grid", Sample { first_value: 100 }.file())
+    _ = output_of("elsewhere ingest other.grid --tile 2")
+    publish_sample(Sample {})
+    name = each("a", "renamed")
+    for path, contents in files_in("elsewhere/runs/a") {
+      write_file("s/runs/{name}/{path}", contents)
+    }
+
+    damaged = refusal("the manifest of run {name} is missing or damaged: ingest the run again")
+    expect run_command("s publish {name}") == damaged
+    if name == "a" { expect run_command("s slice") == damaged }
+  })
+}

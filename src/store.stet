@@ -80,6 +80,7 @@ pub fn Store.add_to_catalog(self, entry: Entry) {
   _lock = io.lock("{@folder}/")
   var catalog = @read_catalog()
   catalog.add(entry)
+  if catalog.find(entry.run) != entry { fail Problem.damaged_manifest(entry.run) }
   @save_catalog(catalog)
 }
 
@@ -144,7 +145,9 @@ pub fn Run.sync_names(self) {
 pub fn Run.read_manifest(self) -> (Manifest, u64)? {
   file = try read_if_there(@manifest_path())
   contents = sealed.unseal(file) else fail Problem.damaged_manifest(@name)
-  (json.decode_saved<Manifest>(contents), checksum(contents))
+  manifest = json.decode_saved<Manifest>(contents)
+  if manifest.grid.run != @name { fail Problem.damaged_manifest(@name) }
+  (manifest, checksum(contents))
 }
 
 // Fails unless the run's manifest is the one that was published.
