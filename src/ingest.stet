@@ -12,6 +12,8 @@ pub data Summary { written: Int, kept: Int }
 // There's no record of progress to go stale. The input says what each chunk has to be, and the
 // chunk's own file says whether it's done.
 pub fn ingest(store: Store, input: RunFile, side: Side) -> Summary {
+  claim before Run.save_manifest(_, _) { RunFile.check_unchanged returned _ }
+
   run = store.run(input.grid.run)
   store.make_folders(run)
   _lock = run.lock()

@@ -472,3 +472,15 @@ test "a run's folder that was copied in by hand can't be published as another ru
     if name == "a" { expect run_command("s slice") == damaged }
   })
 }
+
+test "once a correction has begun, the input that it replaces can't be published" with scenarios {
+  with_tool(() => {
+    _ = output_of(ingest_a)
+    write_file("a.grid", Sample { first_value: 100 }.file())
+    main_host()
+      .edit_disk((edit disk) => disk.denied = List.filled_by(4, n => "s/runs/a/chunks/{n}"))
+    expect run_command(ingest_a).exit_code == 1
+    main_host().edit_disk((edit disk) => disk.denied = [])
+    expect run_command("s publish a") == refusal("run a is incomplete: ingest it again")
+  })
+}
