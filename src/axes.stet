@@ -7,6 +7,9 @@ pub type Latitude = Coordinate where -90 <= it <= 90
 // Both ends are included. They may come in either order, as pressure levels often do.
 pub data Range { from: Coordinate, to: Coordinate }
 
+pub type LatitudeRange = Range
+  where -90 <= it.from <= 90 and -90 <= it.to <= 90, "must be from -90 to 90"
+
 pub Range is Shown {
   fn text(self) -> Text { "{written(@from)}:{written(@to)}" }
 }

@@ -2,7 +2,7 @@
 // failure.
 import cli
 import io
-import ./axes { Range }
+import ./axes { LatitudeRange, Range }
 import ./chunks
 import ./grids { RunName, VariableName }
 import ./ingest
@@ -35,7 +35,7 @@ data SliceOptions {
   variables: List<VariableName>,  // only this variable, or these if it's repeated
   hours: Range?,                  // only these hours after the run was issued
   levels: Range?,                 // only these levels
-  latitudes: Range?,              // only these degrees north
+  latitudes: LatitudeRange?,      // only these degrees north
   longitudes: Arc?,               // only these degrees east, such as 170:-170
   format: output.Format = :csv,   // print text, or the format that ingest reads
 }

@@ -29,5 +29,6 @@ expect_exit 0 deep/store slice --lon 90:-180
 expect_output run,variable,hour,level,latitude,longitude,value a,t,0,850,0,90,1 a,t,0,850,0,-180,1
 
 expect_exit 2 deep/store slice --lon 0:361
+expect_exit 2 deep/store slice --lat 170:-170
 expect_exit 2 deep/store publish ../a
 expect_exit 1 deep/store ingest deep
