@@ -16,3 +16,19 @@
 4. If my ingest is killed at any moment, running it again keeps the intact chunks, redoes the rest
    and gives the same result.
 5. A run that I've published never changes or disappears.
+
+## Other rules
+- Ingesting other input under the name of an unpublished run replaces that run. Once that has
+  begun, the earlier input can't be published.
+- A published run refuses any input but its own, with the same `--tile`. Ingesting that again mends
+  its damaged chunks or manifest. A correction needs a new name.
+- Publishing a run again checks its chunks, and doesn't change which run is the latest.
+- An ingest or a publish waits for any other that's working on the same run.
+- The input has to be a regular file, since it's read twice, and mustn't change meanwhile.
+- A slice checks all of its chunks before it prints, so damage gives an error and no output.
+- A slice with no points in it succeeds, and prints just the header. An unknown variable is an error.
+- A slice keeps the run's order on every axis but longitude, and names each longitude as the run
+  does. With no `--lon` it starts at the run's first.
+- `--lon 180:-180` is the date line alone, since those are one meridian.
+- CSV prints `NaN` and `Infinity` as such, and -0 as 0. The grid format keeps every bit.
+- If the catalog is damaged, commands fail until it's removed. Publishing each run again rebuilds it.

@@ -32,7 +32,7 @@ data IngestOptions {
 
 data SliceOptions {
   run: RunName?,                  // the run to read, in place of the latest
-  variables: List<VariableName>,  // only this variable, or these if it's repeated
+  variables: List<VariableName>,  // only this variable
   hours: Range?,                  // only these hours after the run was issued
   levels: Range?,                 // only these levels
   latitudes: LatitudeRange?,      // only these degrees north
