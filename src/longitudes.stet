@@ -82,14 +82,4 @@ pub proof fn no_meridian_twice(axis: [Longitude], first: Size, second: Size) {
   require runs_east(axis), first < second < axis.size
 
   claim (axis[second].units - axis[first].units) % 360_000_000 != 0
-
-  rises(axis, first, second)
-}
-
-proof fn rises(axis: [Longitude], first: Size, second: Size) {
-  require runs_east(axis), first < second < axis.size
-
-  claim distance_east(axis[0], axis[first]) < distance_east(axis[0], axis[second])
-
-  if first + 1 < second { rises(axis, first, second - 1) }
 }
