@@ -1,4 +1,5 @@
 // These tests run the real main on a simulated machine. The store is the folder s.
+import arrays
 import tasks
 import server/scenarios {
   CommandResult, check_all_or_nothing, check_concurrent, main_host, power_loss, read_file_bytes,
@@ -163,6 +164,51 @@ test "a slice runs west to east across the date line" with scenarios {
     expect output_of("s slice {each("--hours 1:5", "--levels 1", "--lat 1:9", "--lon 0:1")}")
       == csv_header
     expect run_command("s slice --variable rain") == refusal("run a has no variable rain")
+  })
+}
+
+test "a quarter-degree slice names each point in full" with scenarios {
+  with_tool(() => {
+    publish_sample(Sample {
+      places: 3,
+      hours: [0, 1_500],
+      levels: [995],
+      latitudes: [250, -250, -10_050],
+      longitudes: [-180_000, -179_750, -179_500, -250, 179_250, 179_500, 179_750],
+    })
+
+    expect output_of("s slice --hours 1.5 --lat -0.25:0.249999 --lon 179.5:-179.75")
+      == csv_header
+        + "a,t,1.5,0.995,-0.25,179.5,33\na,t,1.5,0.995,-0.25,179.75,34\n"
+        + "a,t,1.5,0.995,-0.25,-180,28\na,t,1.5,0.995,-0.25,-179.75,29\n"
+    expect output_of("s slice --hours 0 --lat -10.05 --lon 359.75")
+      == csv_header + "a,t,0,0.995,-10.05,-0.25,17\n"
+  })
+}
+
+type Millionths = Int where -90_000_000 <= it < 90_000_000
+
+// Each axis has two coordinates that are as close as they can be.
+test "a coordinate is printed and picked to its last decimal place" (firsts: [Millionths; 4])
+    with scenarios {
+  [hours, levels, latitudes, longitudes] =
+    arrays.map(firsts, first => [first, first + 1].map(n => n))
+  sample = Sample { places: 6, hours, levels, latitudes, longitudes }
+  with_tool(() => {
+    publish_sample(sample)
+    var whole: Text = csv_header
+    for value in 0..16 {
+      hour = sample.spelled(hours[value / 8])
+      level = sample.spelled(levels[value / 4 % 2])
+      latitude = sample.spelled(latitudes[value / 2 % 2])
+      longitude = sample.spelled(longitudes[value % 2])
+      line = "a,t,{hour},{level},{latitude},{longitude},{value}\n"
+      whole.add(line)
+      expect output_of("s slice --hours {hour} --levels {level} --lat {latitude} --lon {longitude}")
+        == csv_header + line
+    }
+
+    expect output_of("s slice") == whole
   })
 }
 

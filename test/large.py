@@ -83,6 +83,9 @@ assert body == b"".join(values(field, row, 680, 81) for field in range(FIELDS) f
 lines = run("slice", "--hours", "0", "--levels", "850", "--lon", "-180:180").splitlines()[1:]
 printed = array.array("f", (float(line.rpartition(b",")[2]) for line in lines))
 assert printed.tobytes() == b"".join(values(1, row, 720, 720) + values(1, row, 0, 720) for row in range(ROWS))
+from_date_line = [f"{longitude:g}" for longitude in HEADER["longitudes"][720:] + HEADER["longitudes"][:720]]
+points = (f"big,t,0,850,{latitude:g},{longitude}" for latitude in HEADER["latitudes"] for longitude in from_date_line)
+assert all(line.rpartition(b",")[0].decode() == point for line, point in zip(lines, points, strict=True))
 
 with subprocess.Popen([PROGRAM, "store", "slice", "--format", "grid"], stdout=subprocess.PIPE) as reader:
     assert json.loads(reader.stdout.readline())["hours"] == HEADER["hours"]
