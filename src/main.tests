@@ -167,6 +167,16 @@ test "a slice runs west to east across the date line" with scenarios {
   })
 }
 
+test "a repeated --variable gives each one once, in the run's order" with scenarios {
+  with_tool(() => {
+    publish_sample(Sample { variables: ["wind", "t", "rain"], latitudes: [0], longitudes: [0] })
+    names = each("wind rain", "rain wind", "rain wind rain")
+    query = names.words().map(name => "--variable {name}").join(" ")
+    expect output_of("s slice {query}") == csv_header + "a,wind,0,850,0,0,0\na,rain,0,850,0,0,2\n"
+    expect run_command("s slice {query} --variable snow") == refusal("run a has no variable snow")
+  })
+}
+
 test "a quarter-degree slice names each point in full" with scenarios {
   with_tool(() => {
     publish_sample(Sample {
@@ -252,6 +262,8 @@ test "another run's files never pass for this one's" with scenarios {
   })
 }
 
+type Variable = t | wind | rain
+type Variables = List<Variable> where it.size <= 4
 type Few = Int where 1 <= it <= 4
 type Step = Int where -12 <= it <= 12
 type ColumnCount = Int where 1 <= it <= 6
@@ -286,7 +298,7 @@ data Shape {
 fn Shape.sample(self) -> Sample {
   seam = if @is_signed { -180 } else { 0 }
   Sample {
-    variables: ["t", "wind"],
+    variables: Variable.all.map(variable => "{variable.name}"),
     hours: List.filled_by(@hours, i => i + 1),
     levels: List.filled_by(@levels, i => 4 - i),
     latitudes: List.filled_by(@rows, i => if @is_north_first { 2 - i } else { i - 1 }),
@@ -297,7 +309,7 @@ fn Shape.sample(self) -> Sample {
 test "a slice matches a plain model, whatever the grid, the tiles and the box" (
   shape: Shape,
   tile: Few,
-  only_wind: Bool,
+  variables: Variables,
   ends: [Few; 6],
   west: Step,
   east: Step,
@@ -309,7 +321,7 @@ test "a slice matches a plain model, whatever the grid, the tiles and the box" (
     for hour in sample.hours {
       for level in sample.levels {
         for latitude in sample.latitudes {
-          is_wanted = (variable == "wind" or not only_wind)
+          is_wanted = (variables.is_empty() or variables.any(asked => asked.name == variable))
             and is_between(hour, early, late)
             and is_between(level, low, high)
             and is_between(latitude, south - 2, north - 2)
@@ -329,7 +341,8 @@ test "a slice matches a plain model, whatever the grid, the tiles and the box" (
   with_tool(() => {
     publish_sample(sample, tile)
     query = "--hours {early}:{late} --levels {low}:{high} --lat {south - 2}:{north - 2}"
-      + " --lon {west * 30}:{east * 30}{if only_wind { " --variable wind" } else { "" }}"
+      + " --lon {west * 30}:{east * 30}"
+      + variables.map(variable => " --variable {variable.name}").join("")
     expect output_of("s slice {query}") == expected
   })
 }
@@ -360,8 +373,9 @@ fn bytes_of(arguments: Str) -> List<u8> {
 
 test "a slice in the grid format is a run file with the same points" with scenarios {
   with_tool(() => {
-    publish_sample(Sample { hours: [0, 6] })
-    query = each("", "--hours 6 --lat 0:10 --lon 60:-170", "--lon 0:360")
+    publish_sample(Sample { variables: ["t", "wind", "rain"], hours: [0, 6] })
+    query =
+      each("", "--hours 6 --lat 0:10 --lon 60:-170", "--lon 0:360", "--variable rain --variable t")
     write_file("part.grid", bytes_of("s slice {query} --format grid"))
     _ = output_of("copy ingest part.grid")
     _ = output_of("copy publish a")
