@@ -3,6 +3,7 @@
 import json { Json }
 import xxh
 import ./grids { Grid, value_size }
+import ./layouts { Layout }
 import ./run_files { RunFile }
 
 pub type Side = Int where it >= 1
@@ -12,7 +13,13 @@ pub const default_side: Side = 256  // A whole chunk then takes 256 KiB.
 pub data Tiling { fields: Size, rows: Size, columns: Size, side: Side }
 pub data Band { field: Int, index: Int }
 
+pub spec fn Tiling.layout(self) -> Layout {
+  Layout { fields: @fields, rows: @rows, columns: @columns, side: @side }
+}
+
 pub fn Tiling.of(grid: Grid, side: Side) -> Tiling {
+  claim result.layout() == Layout.of(grid, side)
+
   Tiling {
     fields: grid.field_count(),
     rows: grid.latitudes.size,
@@ -21,8 +28,18 @@ pub fn Tiling.of(grid: Grid, side: Side) -> Tiling {
   }
 }
 
-pub fn Tiling.bands_per_field(self) -> Int { @rows.ceil_div(@side) }
-pub fn Tiling.tiles_per_band(self) -> Int { @columns.ceil_div(@side) }
+pub fn Tiling.bands_per_field(self) -> Int {
+  claim result == @layout().bands()
+
+  @rows.ceil_div(@side)
+}
+
+pub fn Tiling.tiles_per_band(self) -> Int {
+  claim result == @layout().tiles()
+
+  @columns.ceil_div(@side)
+}
+
 pub fn Tiling.height(self, band: Band) -> Int { min(@side, @rows - band.index * @side) }
 pub fn Tiling.width(self, tile: Int) -> Int { min(@side, @columns - tile * @side) }
 
@@ -90,6 +107,18 @@ pub fn Manifest.of(input: RunFile, side: Side) -> Manifest {
 pub fn Manifest.fingerprint(self) -> u64 { checksum(json.encode(self)) }
 
 pub fn Manifest.tiling(self) -> Tiling { Tiling.of(@grid, @side) }
+
+pub spec fn Manifest.layout(self) -> Layout { Layout.of(@grid, @side) }
+
+// Returns true if it lists as many chunks as its grid is cut into.
+pub fn Manifest.is_complete(self) -> Bool {
+  claim if result { @checksums.size == @layout().chunk_count() }
+
+  if @grid.byte_count() is none { return false }  // Counting its chunks could overflow.
+
+  tiling = @tiling()
+  @checksums.size == tiling.fields * tiling.bands_per_field() * tiling.tiles_per_band()
+}
 
 pub fn Manifest.matches(self, number: Int, chunk: [u8]) -> Bool {
   checksum(chunk) == @checksums[number]

@@ -1,11 +1,14 @@
 // These tests run the real main on a simulated machine. The store is the folder s.
 import arrays
+import json
 import tasks
 import server/scenarios {
   CommandResult, check_all_or_nothing, check_concurrent, main_host, power_loss, read_file_bytes,
   remove_file, run_command, start_command, write_file,
 }
+import ./chunks { Manifest }
 import ./samples { Sample }
+import ./sealed
 
 // With tiles of 2 by 2, this run has four chunks.
 const ingest_a = "s ingest a.grid --tile 2"
@@ -123,6 +126,22 @@ test "a run that isn't whole can't be published" with scenarios {
       == refusal("the manifest of run a is missing or damaged: ingest the run again")
     remove_file("s/runs/a/manifest")
     expect run_command("s publish a") == refusal("run a is incomplete: ingest it again")
+    expect output_of("s list") == ""
+  })
+}
+
+test "a manifest has to list exactly the chunks of its grid" with scenarios {
+  with_tool(() => {
+    _ = output_of(ingest_a)
+    file = files_in("s")["runs/a/manifest"]
+    var manifest = json.decode<Manifest>(sealed.unseal(file) else panic("it's intact"))
+    count = each(0, 3, 5)
+    write_file("s/runs/a/chunks/4", "more")
+    manifest.checksums.push(chunks.checksum("more"))
+    manifest.checksums.truncate(count)
+    write_file("s/runs/a/manifest", sealed.seal(json.encode(manifest)))
+    expect run_command("s publish a")
+      == refusal("the manifest of run a is missing or damaged: ingest the run again")
     expect output_of("s list") == ""
   })
 }

@@ -2,19 +2,26 @@
 import io
 import ./catalog { Entry }
 import ./grids { RunName }
+import ./layouts { Point }
 import ./store { Problem, Run, Store }
 
 // It's safe to publish a run again. That checks its chunks, and changes nothing.
 pub fn publish(store: Store, name: RunName) {
-  // A run enters the catalog only after each chunk of its manifest was found intact.
+  // A run enters the catalog only after each chunk of its manifest was found intact, and those
+  // have every point of its grid.
   claim before Store.add_to_catalog(_, entry) {
     entry.run == name
       and any Run.read_manifest(checked) returned some((listed, sum)) {
         checked.name == name
+          and entry.issued == listed.grid.issued
           and entry.fingerprint == sum
           and Run.sync_names(checked) returned _
           and every at in 0..listed.checksums.size {
             Run.read_chunk(checked, listed, at) returned _
+          }
+          and every point: Point {
+            not listed.layout().has(point)
+              or Run.read_chunk(checked, listed, listed.layout().chunk_at(point)) returned _
           }
       }
   }
@@ -27,6 +34,14 @@ pub fn publish(store: Store, name: RunName) {
     invariant every at in 0..number { Run.read_chunk(run, manifest, at) returned _ }
 
     _ = run.read_chunk(manifest, number)
+  }
+
+  prove every point: Point {
+    if manifest.layout().has(point) {
+      0 <= manifest.layout().chunk_at(point) < manifest.checksums.size
+    }
+  } by {
+    layouts.every_point_has_a_chunk(manifest.layout(), point)
   }
 
   run.sync_names()

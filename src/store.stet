@@ -143,10 +143,17 @@ pub fn Run.sync_names(self) {
 
 // Returns the manifest and its fingerprint, or none if the last ingest didn't finish.
 pub fn Run.read_manifest(self) -> (Manifest, u64)? {
+  claim if succeeds and result is some((manifest, _)) {
+    manifest.grid.run == @name and manifest.checksums.size == manifest.layout().chunk_count()
+  }
+
   file = try read_if_there(@manifest_path())
   contents = sealed.unseal(file) else fail Problem.damaged_manifest(@name)
   manifest = json.decode_saved<Manifest>(contents)
-  if manifest.grid.run != @name { fail Problem.damaged_manifest(@name) }
+  if manifest.grid.run != @name or not manifest.is_complete() {
+    fail Problem.damaged_manifest(@name)
+  }
+
   (manifest, checksum(contents))
 }
 
