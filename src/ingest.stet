@@ -14,6 +14,13 @@ pub data Summary { written: Int, kept: Int }
 pub fn ingest(store: Store, input: RunFile, side: Side) -> Summary {
   claim before Run.save_manifest(_, _) { RunFile.check_unchanged returned _ }
 
+  // The manifest that's saved is the one for this input's values.
+  claim before Run.save_manifest(target, saved) {
+    target.name == input.grid.run
+      and saved.grid == input.grid
+      and every values: List<u8> { not input.holds(values) or saved.describes(values) }
+  }
+
   run = store.run(input.grid.run)
   store.make_folders(run)
   _lock = run.lock()
@@ -40,6 +47,10 @@ pub fn ingest(store: Store, input: RunFile, side: Side) -> Summary {
 
 // Writes the band's chunks that aren't intact, and returns how many those were.
 fn complete_band(run: Run, manifest: Manifest, input: RunFile, band: Band) -> Int {
+  proved require manifest.grid == input.grid
+  proved require 0 <= band.field < manifest.layout().fields,
+    0 <= band.index < manifest.layout().bands()
+
   tiling = manifest.tiling()
   var needed = List<Int>()
   for tile in 0..tiling.tiles_per_band() {

@@ -3,6 +3,7 @@ import io
 import json
 import system
 import ./grids { Grid, value_size }
+import ./layouts { Layout }
 
 pub type RunFile { pub readonly grid: Grid, file: io.File, opened_as: io.Stat, values_at: Int }
 
@@ -58,8 +59,27 @@ fn read_header(file: io.File) -> List<u8> {
   fail BadInput.no_header
 }
 
+// True if there's a value here for each point, and every read so far has found them after the
+// file's header.
+pub spec fn RunFile.holds(self, values: [u8]) -> Bool {
+  Layout.of(@grid, 1).fits(values) and every io.File.read_exact(file, at, _) returned got {
+    if file.name == @file.name and at >= @values_at and got is some(bytes) {
+      appears_at(values, bytes, at - @values_at)
+    }
+  }
+}
+
 // Returns `count` whole rows of a field.
 pub fn RunFile.read_rows(self, field: Int, first_row: Int, count: Int) -> List<u8> {
+  proved require field >= 0, first_row >= 0
+
+  spec columns = @grid.longitudes.size
+  spec first = (field * @grid.latitudes.size + first_row) * columns
+  claim if succeeds { result.size == count * columns * value_size }
+  claim every values: List<u8> {
+    if succeeds and @holds(values) { result == layouts.values_at(values, first, count * columns) }
+  }
+
   row_size = @grid.longitudes.size * value_size
   at = @values_at + (field * @grid.latitudes.size + first_row) * row_size
   @file.read_exact(at, count * row_size) else fail BadInput.changed
