@@ -36,6 +36,7 @@ pub fn select(axis: [Coordinate], range: Range?) -> List<Int> {
   claim every at in result { 0 <= at < axis.size }
   claim every i in 1..result.size { result[i - 1] < result[i] }
   claim every at in 0..axis.size { result.has(at) == is_wanted(axis[at], range) }
+  claim result.map(at => axis[at]) == axis.filter(coordinate => is_wanted(coordinate, range))
 
   var positions = List<Int>()
   for at, coordinate in axis {
@@ -46,7 +47,7 @@ pub fn select(axis: [Coordinate], range: Range?) -> List<Int> {
   positions
 }
 
-spec fn is_wanted(coordinate: Coordinate, range: Range?) -> Bool {
+pub spec fn is_wanted(coordinate: Coordinate, range: Range?) -> Bool {
   ends = range else return true
   ends.from <= coordinate <= ends.to or ends.to <= coordinate <= ends.from
 }

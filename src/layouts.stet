@@ -56,7 +56,7 @@ pub proof fn a_number_names_its_chunk(layout: Layout, field: Int, band: Int, til
   divides_back(field, layout.bands(), band)
 }
 
-proof fn divides_back(quotient: Int, divisor: Int, remainder: Int) {
+pub proof fn divides_back(quotient: Int, divisor: Int, remainder: Int) {
   require 0 <= quotient, 0 <= remainder < divisor
 
   claim (quotient * divisor + remainder) / divisor == quotient

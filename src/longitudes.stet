@@ -52,6 +52,15 @@ pub fn select(axis: [Longitude], arc: Arc) -> List<Int> {
     unrolled(axis[result[i - 1]], arc.west) <= unrolled(axis[result[i]], arc.west)
   }
 
+  // On an axis that a run may have, no two of them are one meridian.
+  claim every i in 1..result.size {
+    if runs_east(axis) {
+      unrolled(axis[result[i - 1]], arc.west) < unrolled(axis[result[i]], arc.west)
+    }
+  } by {
+    no_meridian_twice(axis, min(result[i - 1], result[i]), max(result[i - 1], result[i]))
+  }
+
   var positions = List<Int>()
   for at, longitude in axis {
     if distance_east(arc.west, longitude) <= arc.width() { positions.push(at) }
@@ -63,7 +72,7 @@ pub fn select(axis: [Longitude], arc: Arc) -> List<Int> {
 
 // The claims picture a map that repeats to the east and west. This is the first place on it, at or
 // after `west`, where the meridian is drawn.
-spec fn unrolled(longitude: Longitude, west: Longitude) -> Int {
+pub spec fn unrolled(longitude: Longitude, west: Longitude) -> Int {
   here = longitude.units
   if here - 720_000_000 >= west.units { return here - 720_000_000 }
   if here - 360_000_000 >= west.units { return here - 360_000_000 }
@@ -72,7 +81,7 @@ spec fn unrolled(longitude: Longitude, west: Longitude) -> Int {
   here + 720_000_000
 }
 
-spec fn is_on(arc: Arc, longitude: Longitude) -> Bool {
+pub spec fn is_on(arc: Arc, longitude: Longitude) -> Bool {
   east_edge = if arc.east >= arc.west { arc.east.units } else { unrolled(arc.east, arc.west) }
   unrolled(longitude, arc.west) <= east_edge
 }

@@ -2,7 +2,8 @@
 import ./axes { Coordinate, Latitude, Range }
 import ./chunks { Band, Manifest, Tiling }
 import ./grids { Grid, RunName, VariableName, value_size }
-import ./longitudes { Arc }
+import ./layouts { Layout }
+import ./longitudes { Arc, Longitude }
 import ./store { Problem, Run, Store }
 
 // With no run, it asks for the latest. Any other part that's left out asks for all that the run
@@ -27,6 +28,54 @@ pub type Slice {
   fields: List<Field>,
   rows: List<Int>,
   columns: List<Int>,
+}
+  // Each of the slice's fields, rows and columns stands for the run's that has the same labels.
+  claim @fields.size == Layout.of(@grid, 1).fields
+  claim every at, field in @fields {
+    field.is_at(@grid, at) and field.is_at(@manifest.grid, field.number)
+  }
+  claim picks(@rows, @manifest.grid.latitudes, @grid.latitudes)
+  claim picks(@columns, @manifest.grid.longitudes, @grid.longitudes)
+
+// True if the grid's field with this number has the same variable, hour and level.
+spec fn Field.is_at(self, grid: Grid, number: Int) -> Bool {
+  (hours, levels) = (grid.hours.size, grid.levels.size)
+  hours > 0
+    and levels > 0
+    and number >= 0
+    and number / levels / hours < grid.variables.size
+    and @variable == grid.variables[number / levels / hours]
+    and @hour == grid.hours[number / levels % hours]
+    and @level == grid.levels[number % levels]
+}
+
+spec fn picks<T: Exact + Equal>(positions: [Int], whole: [T], part: [T]) -> Bool {
+  positions.size == part.size
+    and every i, at in positions { 0 <= at < whole.size and whole[at] == part[i] }
+}
+
+// True if `part` has just the points of `whole` that the query asks for, each once.
+pub spec fn Query.is_answered_by(self, whole: Grid, part: Grid) -> Bool {
+  part.run == whole.run
+    and part.issued == whole.issued
+    and part.variables
+      == whole.variables.filter(name => @variables.is_empty() or @variables.has(name))
+    and part.hours == whole.hours.filter(hour => axes.is_wanted(hour, @hours))
+    and part.levels == whole.levels.filter(level => axes.is_wanted(level, @levels))
+    and part.latitudes == whole.latitudes.filter(latitude => axes.is_wanted(latitude, @latitudes))
+    and if @longitudes is some(arc) {
+      is_box(arc, whole.longitudes, part.longitudes)
+    } else {
+      part.longitudes == whole.longitudes
+    }
+}
+
+spec fn is_box(arc: Arc, whole: [Longitude], part: [Longitude]) -> Bool {
+  (every longitude in part { whole.has(longitude) and longitudes.is_on(arc, longitude) })
+    and (every longitude in whole { part.has(longitude) or not longitudes.is_on(arc, longitude) })
+    and every i in 1..part.size {
+      longitudes.unrolled(part[i - 1], arc.west) < longitudes.unrolled(part[i], arc.west)
+    }
 }
 
 pub fn open(store: Store, query: Query) -> Slice {
@@ -57,6 +106,13 @@ pub fn open(store: Store, query: Query) -> Slice {
 }
 
 fn select(run: Run, take manifest: Manifest, query: Query) -> Slice {
+  claim succeeds == every name in query.variables { manifest.grid.variables.has(name) }
+  claim if succeeds {
+    result.run == run
+      and result.manifest == manifest
+      and query.is_answered_by(manifest.grid, result.grid)
+  }
+
   whole = manifest.grid
   for name in query.variables {
     if not whole.variables.has(name) { fail Problem.no_such_variable(run.name, name) }
@@ -71,29 +127,77 @@ fn select(run: Run, take manifest: Manifest, query: Query) -> Slice {
     List.filled_by(whole.longitudes.size, at => at)
   }
 
-  var variables = List<VariableName>(), fields = List<Field>()
-  for at, variable in whole.variables {
-    if not query.variables.is_empty() and not query.variables.has(variable) { continue }
-    variables.push(variable)
-    for hour in hours {
-      for level in levels {
-        number = whole.field_number(at, hour, level)
-        fields.push(Field { number, variable, hour: whole.hours[hour], level: whole.levels[level] })
-      }
-    }
+  var variables = List<Int>()
+  for at, name in whole.variables {
+    invariant variables.map(v => whole.variables[v]) == whole.variables[..at].filter(
+      each => query.variables.is_empty() or query.variables.has(each)
+    )
+
+    if query.variables.is_empty() or query.variables.has(name) { variables.push(at) }
   }
 
   grid = Grid {
     run: whole.run,
     issued: whole.issued,
-    variables,
+    variables: variables.map(at => whole.variables[at]),
     hours: hours.map(at => whole.hours[at]),
     levels: levels.map(at => whole.levels[at]),
     latitudes: rows.map(at => whole.latitudes[at]),
     longitudes: columns.map(at => whole.longitudes[at]),
   }
 
+  fields = fields_of(whole, variables, hours, levels, proof_only(grid))
   Slice { grid, run, manifest, fields, rows, columns }
+}
+
+// Lists a field for every choice of one position from each list, in the order of `part`.
+fn fields_of(
+  whole: Grid,
+  variables: [Int],
+  hours: [Int],
+  levels: [Int],
+  part: ProofOnly<Grid>,
+) -> List<Field> {
+  proved require picks(variables, whole.variables, part.variables)
+  proved require picks(hours, whole.hours, part.hours), picks(levels, whole.levels, part.levels)
+  claim result.size == variables.size * hours.size * levels.size
+  claim every at, field in result { field.is_at(part, at) and field.is_at(whole, field.number) }
+
+  var fields = List<Field>()
+  for v, variable in variables {
+    invariant fields.size == v * hours.size * levels.size
+
+    for h, hour in hours {
+      invariant fields.size == (v * hours.size + h) * levels.size
+
+      for l, level in levels {
+        invariant fields.size == (v * hours.size + h) * levels.size + l
+
+        field = Field {
+          number: whole.field_number(variable, hour, level),
+          variable: whole.variables[variable],
+          hour: whole.hours[hour],
+          level: whole.levels[level],
+        }
+
+        proof fields_go_in_order(field, part, v, h, l)
+        proof fields_go_in_order(field, whole, variable, hour, level)
+        fields.push(field)
+      }
+    }
+  }
+
+  fields
+}
+
+proof fn fields_go_in_order(field: Field, grid: Grid, variable: Int, hour: Int, level: Int) {
+  require grid.variables.get(variable) == field.variable
+  require grid.hours.get(hour) == field.hour, grid.levels.get(level) == field.level
+
+  claim field.is_at(grid, (variable * grid.hours.size + hour) * grid.levels.size + level)
+
+  layouts.divides_back(variable * grid.hours.size + hour, grid.levels.size, level)
+  layouts.divides_back(variable, grid.hours.size, hour)
 }
 
 // Columns that are next to each other in one tile, so that a row of them is copied at once.
