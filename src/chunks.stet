@@ -170,6 +170,10 @@ pub fn Manifest.of(input: RunFile, side: Side) -> Manifest {
 // This is the checksum of the manifest as it's saved.
 pub fn Manifest.fingerprint(self) -> u64 { checksum(json.encode(self)) }
 
+pub proof fn a_manifest_reads_back(manifest: Manifest) {
+  claim json.decode_saved<Manifest>(json.encode(manifest)) == manifest
+}
+
 pub fn Manifest.tiling(self) -> Tiling { Tiling.of(@grid, @side) }
 
 pub spec fn Manifest.layout(self) -> Layout { Layout.of(@grid, @side) }

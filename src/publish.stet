@@ -9,10 +9,11 @@ import ./store { Problem, Run, Store }
 pub fn publish(store: Store, name: RunName) {
   // A run enters the catalog only after each chunk of its manifest was found intact, and those
   // have every point of its grid.
-  claim before Store.add_to_catalog(_, entry) {
-    entry.run == name
+  claim before Store.add_to_catalog(target, entry) {
+    target == store
+      and entry.run == name
       and any Run.read_manifest(checked) returned some((listed, sum)) {
-        checked.name == name
+        checked == store.run(name)
           and entry.issued == listed.grid.issued
           and entry.fingerprint == sum
           and Run.sync_names(checked) returned _

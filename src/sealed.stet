@@ -10,6 +10,8 @@ pub fn unseal(file: [u8]) -> [u8]? {
   if line == checksum(contents).hex(16).bytes { contents } else { none }
 }
 
+pub proof fn sealed_contents_read_back(contents: [u8]) { claim unseal(seal(contents)) == contents }
+
 test "sealed contents read back" (contents: List<u8>) { expect unseal(seal(contents)) == contents }
 
 test "a changed byte or a lost end is noticed" {

@@ -79,12 +79,15 @@ spec fn is_box(arc: Arc, whole: [Longitude], part: [Longitude]) -> Bool {
 }
 
 pub fn open(store: Store, query: Query) -> Slice {
-  // A slice comes from one run in the catalog: the one that's named, or else the latest.
+  // A slice comes from one run in the catalog: the one that's named, or else the latest. It reads
+  // through the manifest that has that entry's fingerprint, and has the points that were asked for.
   claim if succeeds {
-    any Store.read_catalog(_) returned published {
-      any chosen in published.entries {
-        chosen.run == result.run.name
-          and Run.published_manifest(result.run, chosen) returned _
+    any Store.read_catalog(from) returned published {
+      from == store and any chosen in published.entries {
+        result.run == store.run(chosen.run)
+          and result.grid.run == chosen.run
+          and result.run.has_read(result.manifest, chosen.fingerprint)
+          and query.is_answered_by(result.manifest.grid, result.grid)
           and if query.run is some(asked) {
             chosen.run == asked
           } else {

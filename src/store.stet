@@ -141,10 +141,22 @@ pub fn Run.sync_names(self) {
   io.sync(@folder)
 }
 
+// True if the run's manifest file was read, and held this manifest in bytes with this checksum.
+pub spec fn Run.has_read(self, manifest: Manifest, fingerprint: u64) -> Bool {
+  any io.read(path, _) returned file {
+    path == @manifest_path()
+      and sealed.unseal(file) is some(contents)
+      and checksum(contents) == fingerprint
+      and json.means_as_saved(json.unmarked(contents), manifest)
+  }
+}
+
 // Returns the manifest and its fingerprint, or none if the last ingest didn't finish.
 pub fn Run.read_manifest(self) -> (Manifest, u64)? {
-  claim if succeeds and result is some((manifest, _)) {
-    manifest.grid.run == @name and manifest.checksums.size == manifest.layout().chunk_count()
+  claim if succeeds and result is some((manifest, fingerprint)) {
+    @has_read(manifest, fingerprint)
+      and manifest.grid.run == @name
+      and manifest.checksums.size == manifest.layout().chunk_count()
   }
 
   file = try read_if_there(@manifest_path())
@@ -159,6 +171,10 @@ pub fn Run.read_manifest(self) -> (Manifest, u64)? {
 
 // Fails unless the run's manifest is the one that was published.
 pub fn Run.published_manifest(self, entry: Entry) -> Manifest {
+  claim if succeeds {
+    @has_read(result, entry.fingerprint) and result.grid.run == @name
+  }
+
   (manifest, fingerprint) = @read_manifest() else fail Problem.damaged_manifest(@name)
   if fingerprint != entry.fingerprint { fail Problem.damaged_manifest(@name) }
   manifest
