@@ -87,6 +87,11 @@ pub spec fn Layout.value(self, values: [u8], point: Point) -> [u8] {
   values_at(values, (point.field * @rows + point.row) * @columns + point.column, 1)
 }
 
+// The values in some of a row's columns.
+pub spec fn Layout.row(self, values: [u8], field: Int, row: Int, columns: [Int]) -> [u8] {
+  columns.flat_map(column => @value(values, Point { field, row, column }))
+}
+
 pub spec fn Layout.fits(self, values: [u8]) -> Bool {
   values.size == @fields * @rows * @columns * value_size
 }
@@ -129,6 +134,34 @@ pub proof fn a_chunk_holds_its_points(layout: Layout, values: [u8], point: Point
   rows = layout.band(values, point.field, band)
   a_band_holds_its_rows(layout, values, point.field, band, row, point.column)
   a_tile_holds_its_columns(layout, rows, tile, layout.height(band), row, column)
+}
+
+// Columns that are next to each other in one tile are next to each other in its chunk.
+pub proof fn a_chunk_holds_neighbors(
+  layout: Layout,
+  values: [u8],
+  field: Int,
+  row: Int,
+  tile: Int,
+  from: Int,
+  to: Int,
+) {
+  require layout.fits(values), 0 <= field < layout.fields, 0 <= row < layout.rows
+  require 0 <= tile, 0 <= from < to <= layout.width(tile)
+  decreases to - from
+
+  spec chunk = layout.chunk(values, layout.number(field, row / layout.side, tile))
+  spec start = row % layout.side * layout.width(tile)
+  spec left = tile * layout.side
+  claim (start + to) * value_size <= chunk.size
+  claim values_at(chunk, start + from, to - from)
+    == layout.row(values, field, row, range_list(left + from, left + to))
+
+  divides_back(tile, layout.side, to - 1)
+  a_chunk_holds_its_points(layout, values, Point { field, row, column: left + to - 1 })
+  if from < to - 1 {
+    a_chunk_holds_neighbors(layout, values, field, row, tile, from, to - 1)
+  }
 }
 
 proof fn a_band_holds_its_rows(
