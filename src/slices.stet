@@ -1,6 +1,7 @@
 // Reads the part of a published run that a query asks for.
+import xxh
 import ./axes { Coordinate, Latitude, Range }
-import ./chunks { Band, Manifest, Tiling }
+import ./chunks { Band, Manifest, Tiling, checksum }
 import ./grids { Grid, RunName, VariableName, value_size }
 import ./layouts { Layout }
 import ./longitudes { Arc, Longitude }
@@ -302,18 +303,110 @@ spec fn are_cut_from(
 // Calls `handle` with the values of each row, in the order of the slice's grid. It reads only the
 // chunks that the slice touches, and holds one band of them at a time.
 pub fn Slice.each_row<E>(self, handle: fn(Field, Latitude, [u8]) fails E) {
+  // No row is missing, doubled or out of order.
+  claim if succeeds { hand_over.calls.size == @fields.size * @rows.size }
+  claim before hand_over(field, latitude, values, _) {
+    done = hand_over.calls.size
+    done < @fields.size * @rows.size
+      and field == @fields[done / @rows.size]
+      and latitude == @grid.latitudes[done % @rows.size]
+      // Each value is the one that was ingested for its point.
+      and every ingested: List<u8> {
+        if @manifest.describes(ingested) and has_no_false_match(@manifest, ingested) {
+          values
+            == @manifest.layout().row(ingested, field.number, @rows[done % @rows.size], @columns)
+        }
+      }
+  }
+
   tiling = @manifest.tiling()
   segments = segments_of(@columns, tiling)
-  var values = List<u8>()
-  for field in @fields {
-    for rows in @rows.chunks_by(row => row / tiling.side) {
-      band = Band { field: field.number, index: rows[0] / tiling.side }
-      chunks =
-        segments.map(segment => @run.read_chunk(@manifest, tiling.number(band, segment.tile)))
-      for row in rows {
-        copy_row(tiling, segments, chunks, band, row, edit values)
-        handle(field, @manifest.grid.latitudes[row], values)
+  var values = List<u8>(), chunks = List<List<u8>>()
+  for f, field in @fields {
+    invariant hand_over.calls.size == f * @rows.size
+
+    for at, row in @rows {
+      invariant hand_over.calls.size == f * @rows.size + at
+      invariant every ingested: List<u8> {
+        if at > 0 and @manifest.describes(ingested) and has_no_false_match(@manifest, ingested) {
+          are_cut_from(
+            ingested,
+            chunks,
+            @manifest.layout(),
+            Band { field: field.number, index: @rows[at - 1] / tiling.side },
+            segments,
+          )
+        }
+      }
+
+      band = Band { field: field.number, index: row / tiling.side }
+      if at == 0 or @rows[at - 1] / tiling.side != band.index {
+        @read_chunks(tiling, band, segments, edit chunks)
+      }
+
+      copy_row(tiling, segments, chunks, band, row, edit values)
+      proof layouts.divides_back(f, @rows.size, at)
+      hand_over(field, @manifest.grid.latitudes[row], values, handle)
+    }
+  }
+}
+
+// A claim can't name the calls of `handle` itself, so they all go through this.
+fn hand_over<E>(
+  field: Field,
+  latitude: Latitude,
+  values: [u8],
+  handle: fn(Field, Latitude, [u8]) fails E,
+) {
+  handle(field, latitude, values)
+}
+
+// True unless a chunk was read that has the right checksum by chance, and the wrong bytes.
+spec fn has_no_false_match(manifest: Manifest, ingested: [u8]) -> Bool {
+  every Run.read_chunk(_, _, number) returned chunk {
+    right = manifest.layout().chunk(ingested, number)
+    chunk == right or checksum(chunk) != xxh.xxh64_spec(right, 0)
+  }
+}
+
+// Sets `chunks` to the one that each segment is in.
+fn Slice.read_chunks(
+  self,
+  tiling: Tiling,
+  band: Band,
+  segments: [Segment],
+  edit chunks: List<List<u8>>,
+) {
+  spec layout = @manifest.layout()
+  proved require tiling.layout() == layout
+  claim every ingested: List<u8> {
+    if succeeds and @manifest.describes(ingested) and has_no_false_match(@manifest, ingested) {
+      are_cut_from(ingested, chunks, layout, band, segments)
+    }
+  }
+
+  chunks.clear()
+  for at, segment in segments {
+    invariant every ingested: List<u8> {
+      if @manifest.describes(ingested) and has_no_false_match(@manifest, ingested) {
+        are_cut_from(ingested, chunks, layout, band, segments[..at])
       }
     }
+
+    number = tiling.number(band, segment.tile)
+    chunk = @run.read_chunk(@manifest, number)
+    prove every ingested: List<u8> {
+      if @manifest.describes(ingested) {
+        checksum(chunk) == xxh.xxh64_spec(layout.chunk(ingested, number), 0)
+      }
+    }
+
+    prove every ingested: List<u8> {
+      if @manifest.describes(ingested) and has_no_false_match(@manifest, ingested) {
+        chunk == layout.chunk(ingested, number)
+      }
+    }
+
+    chunks.push(chunk)
   }
 }

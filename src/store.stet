@@ -106,7 +106,9 @@ pub fn Run.intact_chunk(self, manifest: Manifest, number: Int) -> List<u8>? {
 }
 
 pub fn Run.read_chunk(self, manifest: Manifest, number: Int) -> List<u8> {
-  claim if succeeds { checksum(result) == manifest.checksums[number] }
+  claim if succeeds {
+    0 <= number < manifest.checksums.size and checksum(result) == manifest.checksums[number]
+  }
 
   @intact_chunk(manifest, number) else fail Problem.damaged_chunk(@name, number)
 }
