@@ -21,6 +21,13 @@ pub fn ingest(store: Store, input: RunFile, side: Side) -> Summary {
       and every values: List<u8> { not input.holds(values) or saved.describes(values) }
   }
 
+  // It's saved last, when each of its chunks has been found intact or has been written.
+  claim before Run.save_manifest(target, saved) {
+    every number in 0..saved.checksums.size { is_done(target, saved, number) }
+  }
+
+  claim never uses Run.save_chunk except [complete_band]
+
   run = store.run(input.grid.run)
   store.make_folders(run)
   _lock = run.lock()
@@ -38,6 +45,19 @@ pub fn ingest(store: Store, input: RunFile, side: Side) -> Summary {
   bands = manifest.tiling().bands()
   written = tasks.map(bands, bands_at_once, band => complete_band(run, manifest, input, band)).sum()
 
+  spec layout = manifest.layout()
+  prove every band in bands {
+    every tile in 0..layout.tiles() {
+      is_done(run, manifest, layout.number(band.field, band.index, tile))
+    }
+  }
+
+  prove every number in 0..manifest.checksums.size { is_done(run, manifest, number) } by {
+    at = number / layout.tiles()
+    prove 0 <= at < bands.size
+    prove number == layout.number(bands[at].field, bands[at].index, number % layout.tiles())
+  }
+
   input.check_unchanged()
   run.remove_leftovers(manifest)
   run.sync_names()
@@ -51,16 +71,40 @@ fn complete_band(run: Run, manifest: Manifest, input: RunFile, band: Band) -> In
   proved require 0 <= band.field < manifest.layout().fields,
     0 <= band.index < manifest.layout().bands()
 
+  // An intact chunk is left alone, and the rest are written.
+  claim before Run.save_chunk(target, listed, number, _) {
+    target == run and listed == manifest and run.found_wanting(manifest, number)
+  }
+
+  claim if succeeds {
+    every tile in 0..manifest.layout().tiles() {
+      is_done(run, manifest, manifest.layout().number(band.field, band.index, tile))
+    }
+  }
+
   tiling = manifest.tiling()
+  spec layout = manifest.layout()
   var needed = List<Int>()
   for tile in 0..tiling.tiles_per_band() {
+    invariant every each in needed {
+      0 <= each < tile and run.found_wanting(manifest, layout.number(band.field, band.index, each))
+    }
+
+    invariant every each in 0..tile {
+      needed.has(each) or run.found_intact(manifest, layout.number(band.field, band.index, each))
+    }
+
     if run.intact_chunk(manifest, tiling.number(band, tile)) is none { needed.push(tile) }
   }
 
   if needed.is_empty() { return 0 }
 
   rows = tiling.read_band(input, band)
-  for tile in needed {
+  for at, tile in needed {
+    invariant every each in needed[..at] {
+      is_done(run, manifest, layout.number(band.field, band.index, each))
+    }
+
     number = tiling.number(band, tile)
     chunk = tiling.cut(rows, tile)
     if not manifest.matches(number, chunk) { fail BadInput.changed }
@@ -68,4 +112,8 @@ fn complete_band(run: Run, manifest: Manifest, input: RunFile, band: Band) -> In
   }
 
   needed.size
+}
+
+spec fn is_done(run: Run, manifest: Manifest, number: Int) -> Bool {
+  run.found_intact(manifest, number) or Run.save_chunk(run, manifest, number, _) returned _
 }

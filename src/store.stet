@@ -99,13 +99,35 @@ pub fn Store.make_folders(self, run: Run) {
 // Waits until no other command is working on the run. A kill releases the lock.
 pub fn Run.lock(self) -> io.Lock { io.lock("{@folder}/") }
 
+// True if the chunk's file was read, and had the checksum that the manifest lists.
+pub spec fn Run.found_intact(self, manifest: Manifest, number: Int) -> Bool {
+  0 <= number < manifest.checksums.size and any io.read(path, _) returned bytes {
+    path == @chunk_path(number) and checksum(bytes) == manifest.checksums[number]
+  }
+}
+
+// True if the chunk's file was looked for, and was missing or had another checksum.
+pub spec fn Run.found_wanting(self, manifest: Manifest, number: Int) -> Bool {
+  (any io.read(path, _) failed problem {
+    path == @chunk_path(number) and problem.reason is :missing
+  })
+    or any io.read(path, _) returned bytes {
+      path == @chunk_path(number) and manifest.checksums.get(number) != checksum(bytes)
+    }
+}
+
 // Returns a chunk's values, or none if its file is missing or isn't what the manifest lists.
 pub fn Run.intact_chunk(self, manifest: Manifest, number: Int) -> List<u8>? {
+  claim if succeeds {
+    if result is none { @found_wanting(manifest, number) } else { @found_intact(manifest, number) }
+  }
+
   chunk = try read_if_there(@chunk_path(number))
   if manifest.matches(number, chunk) { chunk } else { none }
 }
 
 pub fn Run.read_chunk(self, manifest: Manifest, number: Int) -> List<u8> {
+  claim if succeeds { @found_intact(manifest, number) }
   claim if succeeds {
     0 <= number < manifest.checksums.size and checksum(result) == manifest.checksums[number]
   }
@@ -119,6 +141,12 @@ pub fn Run.read_chunk(self, manifest: Manifest, number: Int) -> List<u8> {
 pub fn Run.save_chunk(self, manifest: Manifest, number: Int, chunk: [u8]) {
   proved require 0 <= number < manifest.checksums.size
   proved require checksum(chunk) == manifest.checksums[number]
+  claim never uses files except [io.save]
+  claim before io.save(path, bytes, durable) {
+    path == @chunk_path(number) and bytes == chunk and durable
+  }
+
+  claim if succeeds { io.save returned _ }
 
   io.save(@chunk_path(number), chunk)
 }
@@ -126,11 +154,18 @@ pub fn Run.save_chunk(self, manifest: Manifest, number: Int, chunk: [u8]) {
 // Removes what isn't one of the manifest's chunks, such as a killed ingest's temporary files, or
 // the last chunks of an earlier and larger input.
 pub fn Run.remove_leftovers(self, manifest: Manifest) {
+  claim never uses files except [files.read, Run.remove_leftover]
+  claim before Run.remove_leftover(run, name) {
+    run == self and every number in 0..manifest.checksums.size { name != "{number}" }
+  }
+
   for name in io.list_names(@chunks_folder()) {
     if name.parse_digits(10) is some(number) and number < manifest.checksums.size { continue }
-    io.remove("{@chunks_folder()}/{name}", durable: false)
+    @remove_leftover(name)
   }
 }
+
+fn Run.remove_leftover(self, name: Str) { io.remove("{@chunks_folder()}/{name}", durable: false) }
 
 // Makes the names of the run's files durable. An ingest may have been killed just before it did
 // that for one of them.
