@@ -12,21 +12,26 @@ pub data Summary { written: Int, kept: Int }
 // There's no record of progress to go stale. The input says what each chunk has to be, and the
 // chunk's own file says whether it's done.
 pub fn ingest(store: Store, input: RunFile, side: Side) -> Summary {
-  claim before Run.save_manifest(_, _) { RunFile.check_unchanged returned _ }
-
-  // The manifest that's saved is the one for this input's values.
-  claim before Run.save_manifest(target, saved) {
-    target.name == input.grid.run
-      and saved.grid == input.grid
-      and every values: List<u8> { not input.holds(values) or saved.describes(values) }
+  // The manifest that it goes by is the one for this input's values.
+  claim before complete_run(target, listed, _) {
+    target == store.run(input.grid.run)
+      and listed.grid == input.grid
+      and every values: List<u8> { not input.holds(values) or listed.describes(values) }
   }
 
-  // It's saved last, when each of its chunks has been found intact or has been written.
-  claim before Run.save_manifest(target, saved) {
-    every number in 0..saved.checksums.size { is_done(target, saved, number) }
-  }
+  claim if succeeds { complete_run returned _ }
 
-  claim never uses Run.save_chunk except [complete_band]
+  // Other input changes no file of a published run. The lock keeps out a publish meanwhile.
+  claim never uses files except [
+    files.read,
+    Store.make_folders,
+    Run.lock,
+    Run.remove_manifest,
+    complete_run,
+  ]
+  claim before Store.read_catalog(_) { Run.lock(store.run(input.grid.run)) returned _ }
+  claim before Run.remove_manifest(target) { is_unpublished(store, target) }
+  claim before complete_run(target, listed, _) { may_write(store, target, listed) }
 
   run = store.run(input.grid.run)
   store.make_folders(run)
@@ -41,6 +46,35 @@ pub fn ingest(store: Store, input: RunFile, side: Side) -> Summary {
   if published is some(entry) and entry.fingerprint != manifest.fingerprint() {
     fail Problem.already_published(run.name)
   }
+
+  complete_run(run, manifest, input)
+}
+
+// Makes the run's files those that the manifest lists.
+fn complete_run(run: Run, manifest: Manifest, input: RunFile) -> Summary {
+  proved require manifest.grid == input.grid,
+    manifest.checksums.size == manifest.layout().chunk_count()
+
+  claim never uses files except [
+    files.read,
+    complete_band,
+    Run.remove_leftovers,
+    Run.sync_names,
+    Run.save_manifest,
+  ]
+  claim before complete_band(target, listed, _, _) { target == run and listed == manifest }
+  claim before Run.remove_leftovers(target, listed) { target == run and listed == manifest }
+
+  // The manifest is saved last, when each of its chunks has been found intact or has been written.
+  claim before Run.save_manifest(target, saved) {
+    target == run
+      and saved == manifest
+      and RunFile.check_unchanged returned _
+      and Run.sync_names(run) returned _
+      and every number in 0..manifest.checksums.size { is_done(run, manifest, number) }
+  }
+
+  claim if succeeds { Run.save_manifest returned _ }
 
   bands = manifest.tiling().bands()
   written = tasks.map(bands, bands_at_once, band => complete_band(run, manifest, input, band)).sum()
@@ -72,6 +106,7 @@ fn complete_band(run: Run, manifest: Manifest, input: RunFile, band: Band) -> In
     0 <= band.index < manifest.layout().bands()
 
   // An intact chunk is left alone, and the rest are written.
+  claim never uses files except [files.read, Run.save_chunk]
   claim before Run.save_chunk(target, listed, number, _) {
     target == run and listed == manifest and run.found_wanting(manifest, number)
   }
@@ -116,4 +151,22 @@ fn complete_band(run: Run, manifest: Manifest, input: RunFile, band: Band) -> In
 
 spec fn is_done(run: Run, manifest: Manifest, number: Int) -> Bool {
   run.found_intact(manifest, number) or Run.save_chunk(run, manifest, number, _) returned _
+}
+
+spec fn is_unpublished(store: Store, run: Run) -> Bool {
+  run == store.run(run.name)
+    and any Store.read_catalog(from) returned published {
+      from == store and published.find(run.name) is none
+    }
+}
+
+// True if the run isn't published, or was published with this very manifest.
+spec fn may_write(store: Store, run: Run, manifest: Manifest) -> Bool {
+  run == store.run(run.name)
+    and any Store.read_catalog(from) returned published {
+      from == store
+        and if published.find(run.name) is some(entry) {
+          entry.fingerprint == manifest.fingerprint()
+        }
+    }
 }

@@ -17,6 +17,9 @@ import ./store { Store }
 claim never uses Store.save_catalog except [Store.add_to_catalog]
 claim never uses Store.add_to_catalog except [publish.publish]
 
+// Only an ingest and a publish change the store.
+claim never uses files except [files.read, ingest.ingest, publish.publish]
+
 // Keeps weather forecast runs in the folder STORE, and serves slices of them.
 data Options { store: cli.File, command: Command }
 

@@ -59,6 +59,18 @@ fn read_if_there(path: Path) -> List<u8>? {
 }
 
 pub fn Store.read_catalog(self) -> Catalog {
+  // A catalog that's damaged or can't be read never passes for an empty one.
+  claim if succeeds {
+    (result.entries.is_empty() and any io.read(path, _) failed problem {
+      path == @catalog_path() and problem.reason is :missing
+    })
+      or any io.read(path, _) returned file {
+        path == @catalog_path()
+          and sealed.unseal(file) is some(contents)
+          and json.means_as_saved(json.unmarked(contents), result)
+      }
+  }
+
   file = read_if_there(@catalog_path()) else {
     // A mistyped folder shouldn't pass for a store with no runs.
     if not io.exists(@folder) { fail io.error(@folder, :missing) }
@@ -77,6 +89,13 @@ pub fn Store.add_to_catalog(self, entry: Entry) {
       and (now.entries == was.entries or now.entries == was.entries + [entry])
   }
 
+  // If it succeeds, the run is in the catalog, and that's durable.
+  claim if succeeds {
+    any Store.save_catalog(target, now) returned _ { target == self and now.entries.has(entry) }
+  }
+
+  claim never uses files except [files.read, io.lock, Store.save_catalog]
+
   _lock = io.lock("{@folder}/")
   var catalog = @read_catalog()
   catalog.add(entry)
@@ -85,11 +104,20 @@ pub fn Store.add_to_catalog(self, entry: Entry) {
 }
 
 fn Store.save_catalog(self, catalog: Catalog) {
+  claim never uses files except [io.save]
+  claim before io.save(path, file, durable) {
+    path == @catalog_path() and file == sealed.seal(json.encode(catalog)) and durable
+  }
+
+  claim if succeeds { io.save returned _ }
+
   io.save(@catalog_path(), sealed.seal(json.encode(catalog)))
 }
 
 // Each level has a call of its own, which makes its name durable even if a killed ingest made it.
 pub fn Store.make_folders(self, run: Run) {
+  claim never uses files except [io.make_folders]
+
   io.make_folders(@folder)
   io.make_folders("{@folder}/runs")
   io.make_folders(run.folder)
@@ -170,6 +198,7 @@ fn Run.remove_leftover(self, name: Str) { io.remove("{@chunks_folder()}/{name}",
 // Makes the names of the run's files durable. An ingest may have been killed just before it did
 // that for one of them.
 pub fn Run.sync_names(self) {
+  claim never uses files except [io.sync]
   claim if succeeds {
     io.sync(@chunks_folder()) returned _ and io.sync(@folder) returned _
   }
@@ -218,7 +247,23 @@ pub fn Run.published_manifest(self, entry: Entry) -> Manifest {
 }
 
 pub fn Run.save_manifest(self, manifest: Manifest) {
+  claim never uses files except [io.save]
+  claim before io.save(path, file, durable) {
+    path == @manifest_path()
+      and durable
+      and sealed.unseal(file) is some(contents)
+      and json.spells(contents, manifest)
+      and checksum(contents) == manifest.fingerprint()
+  }
+
+  claim if succeeds { io.save returned _ }
+
   io.save(@manifest_path(), sealed.seal(json.encode(manifest)))
 }
 
-pub fn Run.remove_manifest(self) { io.remove(@manifest_path()) }
+pub fn Run.remove_manifest(self) {
+  claim never uses files except [io.remove]
+  claim before io.remove(path, durable) { path == @manifest_path() and durable }
+
+  io.remove(@manifest_path())
+}
