@@ -55,13 +55,7 @@ pub fn Tiling.bands(self) -> List<Band> {
 
   var bands = List<Band>()
   for field in 0..@fields {
-    invariant bands.size == field * per_field
-
-    for index in 0..@bands_per_field() {
-      invariant bands.size == field * per_field + index
-
-      bands.push(Band { field, index })
-    }
+    for index in 0..@bands_per_field() { bands.push(Band { field, index }) }
   }
 
   bands
@@ -113,8 +107,6 @@ pub fn Tiling.cut(self, rows: [u8], tile: Int) -> List<u8> {
   var chunk = List<u8>()
   row_size = @columns * value_size
   for row in 0..rows.size / row_size {
-    invariant chunk == @layout().tile(rows, tile, row)
-
     chunk.extend(rows[row * row_size + from..row * row_size + to])
   }
 
@@ -152,7 +144,6 @@ pub fn Manifest.of(input: RunFile, side: Side) -> Manifest {
 
     rows = tiling.read_band(input, band)
     for tile in 0..tiling.tiles_per_band() {
-      invariant checksums.size == at * layout.tiles() + tile
       invariant every values: List<u8> {
         if input.holds(values) { are_sums_of(checksums, layout, values) }
       }

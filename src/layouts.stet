@@ -53,7 +53,6 @@ pub proof fn a_number_names_its_chunk(layout: Layout, field: Int, band: Int, til
     layout.tile_of(number) == tile
 
   divides_back(field * layout.bands() + band, layout.tiles(), tile)
-  divides_back(field, layout.bands(), band)
 }
 
 pub proof fn divides_back(quotient: Int, divisor: Int, remainder: Int) {

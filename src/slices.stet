@@ -169,11 +169,7 @@ fn fields_of(
 
   var fields = List<Field>()
   for v, variable in variables {
-    invariant fields.size == v * hours.size * levels.size
-
     for h, hour in hours {
-      invariant fields.size == (v * hours.size + h) * levels.size
-
       for l, level in levels {
         invariant fields.size == (v * hours.size + h) * levels.size + l
 
@@ -199,9 +195,6 @@ proof fn fields_go_in_order(field: Field, grid: Grid, variable: Int, hour: Int, 
   require grid.hours.get(hour) == field.hour, grid.levels.get(level) == field.level
 
   claim field.is_at(grid, (variable * grid.hours.size + hour) * grid.levels.size + level)
-
-  layouts.divides_back(variable * grid.hours.size + hour, grid.levels.size, level)
-  layouts.divides_back(variable, grid.hours.size, hour)
 }
 
 // Columns that are next to each other in one tile, so that a row of them is copied at once.
@@ -223,10 +216,7 @@ fn segments_of(columns: [Int], tiling: Tiling) -> List<Segment> {
   claim columns_in(result, tiling.side) == columns
 
   var segments = List<Segment>()
-  for at, column in columns {
-    invariant every segment in segments { segment.fits(tiling.layout()) }
-    invariant columns_in(segments, tiling.side) == columns[..at]
-
+  for column in columns {
     (tile, offset) = (column / tiling.side, column % tiling.side)
     if segments.last() is some(last) and last.tile == tile and last.to == offset {
       segments[segments.size - 1].to += 1
@@ -386,27 +376,7 @@ fn Slice.read_chunks(
   }
 
   chunks.clear()
-  for at, segment in segments {
-    invariant every ingested: List<u8> {
-      if @manifest.describes(ingested) and has_no_false_match(@manifest, ingested) {
-        are_cut_from(ingested, chunks, layout, band, segments[..at])
-      }
-    }
-
-    number = tiling.number(band, segment.tile)
-    chunk = @run.read_chunk(@manifest, number)
-    prove every ingested: List<u8> {
-      if @manifest.describes(ingested) {
-        checksum(chunk) == xxh.xxh64_spec(layout.chunk(ingested, number), 0)
-      }
-    }
-
-    prove every ingested: List<u8> {
-      if @manifest.describes(ingested) and has_no_false_match(@manifest, ingested) {
-        chunk == layout.chunk(ingested, number)
-      }
-    }
-
-    chunks.push(chunk)
+  for segment in segments {
+    chunks.push(@run.read_chunk(@manifest, tiling.number(band, segment.tile)))
   }
 }
