@@ -265,6 +265,38 @@ test "a damaged chunk stops the slices that need it before they print, and no ot
   })
 }
 
+table StoredFile | path: Str {
+  catalog        | "s/catalog"
+  manifest       | "s/runs/a/manifest"
+  first_chunk    | "s/runs/a/chunks/0"
+  last_chunk     | "s/runs/a/chunks/3"
+}
+
+type Harm = change(at: u16, by: u8) | cut(at: u16) | extend(u8)
+
+test "any damage to a file that a slice needs gives an error, and no output" (
+  file: StoredFile,
+  harm: Harm,
+) with scenarios {
+  with_tool(() => {
+    publish_sample(Sample {})
+    var contents = read_file_bytes(file.path) else panic("the file is there")
+    match harm {
+      :change(at, by) => contents[Int(at) % contents.size] ^= max(by, 1)
+      :cut(at) => contents.truncate(Int(at) % contents.size)
+      :extend(byte) => contents.push(byte)
+    }
+
+    write_file(file.path, contents)
+    expect run_command("s slice --format {each("csv", "grid")}") == refusal(match file {
+      :catalog => "the catalog is damaged: remove it, and publish each run again"
+      :manifest => "the manifest of run a is missing or damaged: ingest the run again"
+      :first_chunk => "chunk 0 of run a is missing or damaged: ingest the run again"
+      :last_chunk => "chunk 3 of run a is missing or damaged: ingest the run again"
+    })
+  })
+}
+
 test "another run's files never pass for this one's" with scenarios {
   with_tool(() => {
     publish_sample(Sample {})
@@ -399,6 +431,7 @@ test "a slice in the grid format is a run file with the same points" with scenar
     _ = output_of("copy ingest part.grid")
     _ = output_of("copy publish a")
     expect output_of("copy slice") == output_of("s slice {query}")
+    expect output_of("copy list") == output_of("s list")
   })
 }
 
@@ -414,6 +447,30 @@ test "every bit of a value is kept, even if it isn't a number" with scenarios {
     expect bytes_of("s slice --format grid").cut('\n').1 == values
     expect output_of("s slice").lines().map(line => line.cut_last(',').1 else "").join(" ")
       == "value NaN -Infinity 0 273.15"
+  })
+}
+
+test "a value in the CSV reads back as the one that was ingested" (bits: u32) with scenarios {
+  value = F32.from_bits(bits)
+  file = Sample { latitudes: [0], longitudes: [0] }.file()
+  with_tool(() => {
+    write_file("a.grid", concat([file[..file.size - 4], bits.le_bytes()]))
+    _ = output_of(ingest_a)
+    _ = output_of("s publish a")
+    cell = output_of("s slice").trim().cut_last(',').1 else panic("a line has commas")
+    expect if value.is_nan() { cell == "NaN" } else { cell.to_f32() == value }
+  })
+}
+
+test "of two runs that were issued together, the latest is the one published last" with scenarios {
+  with_tool(() => {
+    (first, second) = each(("a", "b"), ("b", "a"))
+    publish_sample(Sample { run: first })
+    publish_sample(Sample { run: second })
+    _ = output_of("s publish {first}")
+    expect output_of("s slice --lat 10 --lon 180") == csv_header + "{second},t,0,850,10,-180,0\n"
+    expect output_of("s list")
+      == "{first} 2027-01-06T00:00:00.000Z\n{second} 2027-01-06T00:00:00.000Z latest\n"
   })
 }
 
