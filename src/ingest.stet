@@ -19,6 +19,7 @@ pub fn ingest(store: Store, input: RunFile, side: Side) -> Summary {
       and every values: List<u8> { not input.holds(values) or listed.describes(values) }
   }
 
+  claim before complete_run(target, _, _) { Store.make_folders(store, target) returned _ }
   claim if succeeds { complete_run returned _ }
 
   // Other input changes no file of a published run. The lock keeps out a publish meanwhile.

@@ -50,6 +50,7 @@ pub fn Store.new(folder: Path) -> Store { Store { folder } }
 pub fn Store.run(self, name: RunName) -> Run { Run { name, folder: "{@folder}/runs/{name}" } }
 
 fn Store.catalog_path(self) -> Path { "{@folder}/catalog" }
+fn Store.runs_folder(self) -> Path { "{@folder}/runs" }
 fn Run.chunks_folder(self) -> Path { "{@folder}/chunks" }
 fn Run.chunk_path(self, number: Int) -> Path { "{@folder}/chunks/{number}" }
 fn Run.manifest_path(self) -> Path { "{@folder}/manifest" }
@@ -117,12 +118,20 @@ fn Store.save_catalog(self, catalog: Catalog) {
 // Each level has a call of its own, which makes its name durable even if a killed ingest made it.
 pub fn Store.make_folders(self, run: Run) {
   claim never uses files except [io.make_folders]
+  claim if succeeds {
+    is_made(@folder)
+      and is_made(@runs_folder())
+      and is_made(run.folder)
+      and is_made(run.chunks_folder())
+  }
 
   io.make_folders(@folder)
-  io.make_folders("{@folder}/runs")
+  io.make_folders(@runs_folder())
   io.make_folders(run.folder)
   io.make_folders(run.chunks_folder())
 }
+
+spec fn is_made(folder: Path) -> Bool { io.make_folders(folder, durable: true) returned _ }
 
 // Waits until no other command is working on the run. A kill releases the lock.
 pub fn Run.lock(self) -> io.Lock { io.lock("{@folder}/") }
