@@ -5,6 +5,8 @@
   publishing an old run late doesn't take forecasters back in time. Of two that were issued at the
   same moment, it's the one that was published last.
 - **How do old runs leave the store?** The spec doesn't say, so no command removes one.
+- **Should a run stay protected while the catalog is rebuilt?** Only the catalog says that a run is
+  published. Once a damaged one is removed, other input can replace a run until it's published again.
 
 ## Rules that must always hold
 1. I never see a run until it's published, and it's never published until every chunk is safely on
@@ -22,13 +24,15 @@
   begun, the earlier input can't be published.
 - A published run refuses any input but its own, with the same `--tile`. Ingesting that again mends
   its damaged chunks or manifest. A correction needs a new name.
+- A manifest that lists more or fewer chunks than its grid has counts as damaged.
 - Publishing a run again checks its chunks, and doesn't change which run is the latest.
 - An ingest or a publish waits for any other that's working on the same run.
 - The input has to be a regular file, since it's read twice, and mustn't change meanwhile.
 - A slice checks all of its chunks before it prints, so damage gives an error and no output.
 - A slice with no points in it succeeds, and prints just the header. An unknown variable is an error.
 - A slice keeps the run's order on every axis but longitude, and names each longitude as the run
-  does. With no `--lon` it starts at the run's first.
+  does. A variable that's asked for twice comes once. With no `--lon` a slice starts at the run's
+  first longitude.
 - `--lon 180:-180` is the date line alone, since those are one meridian.
 - CSV prints `NaN` and `Infinity` as such, and -0 as 0. The grid format keeps every bit.
 - If the catalog is damaged, commands fail until it's removed. Publishing each run again rebuilds it.

@@ -67,23 +67,50 @@ memory to ingest, and 1 s to publish. With the files cached, one point at every 
 
 ## What's proved, and what's tested
 
-**Proved:**
-- The columns that are picked for a box are exactly those inside it, each once, from west to east,
-  and no run can have a meridian twice. The hours, levels and latitudes that are picked are exactly
-  those in their ranges.
-- A run is added to the catalog only after each chunk in its manifest has been read and has matched
-  its checksum, and its folders have been synced.
-- The catalog that a publish saves has every entry of the one that it read, unchanged.
-- A slice is opened on one run in the catalog: the one that's named, or else one that no other was
-  issued after.
-- No two chunks of a run have the same number.
+The proofs are about one command at a time. They say what it does with what it has read, and not
+that it succeeds or never panics. [src/layouts.stet](src/layouts.stet) defines where a point belongs.
 
-**Checked on every call:** a chunk's checksum, before it's saved and whenever it's read.
+**Proved of a slice:**
+- It's opened on one run in the catalog: the one that's named, or else one that no other was issued
+  after. Its manifest is the one in that run's file, whose checksum is the catalog's.
+- It has exactly the run's variables, hours, levels and latitudes that were asked for, in the run's
+  order. Its longitudes are exactly those inside the box, each once, from west to east. No run can
+  have a meridian twice.
+- Each of its rows is handed over for printing once, in order, with its own variable, hour, level
+  and latitude. Each value in a row is the one that the input behind the manifest had for that
+  point, unless a damaged chunk has the right checksum by chance. The proof stops there, so printing
+  is only tested.
+
+**Proved of an ingest:**
+- Its manifest lists the checksum of every chunk of the input's grid, provided that the input doesn't
+  change meanwhile. Each point's value is in its chunk, and no two chunks have the same number.
+- It writes a chunk only if it found that chunk's file missing or with the wrong checksum, and never
+  takes a chunk's name for a leftover.
+- It saves the manifest only after each chunk was found intact or was saved, and the folders were
+  synced. A manifest that's saved reads back the same.
+- If the catalog that it read has the run, it never removes the manifest, and it writes or removes no
+  other file unless its own manifest has the catalog's checksum.
+
+**Proved of a publish:**
+- A run is added to the catalog only after the chunk of every point in its grid has been read and
+  has matched its checksum, and its folders have been synced.
+- The catalog that it saves has every entry of the one that it read, unchanged. If it succeeds, that
+  has the run too, and was synced.
+- A catalog that's damaged or can't be read never passes for an empty one.
+- It saves no file but the catalog, and `list` and `slice` change no file at all.
+
+**Checked on every call:** a chunk's checksum, before it's saved and whenever it's read. So are the
+checksums of the manifest and the catalog, and that a manifest lists as many chunks as its grid has.
+The proofs rest on those checks, and take two files with one checksum to be the same.
 
 **Only tested:**
-- Fetching and printing the values for the points that were picked, which is compared with a plain
-  model on generated grids and boxes. Also reading run files and options, and ties for the latest.
-- That an interrupted ingest keeps its intact chunks and ends with the same files, and that a
-  published run survives. A simulation tries kills, power losses and a failing disk at their file
-  operations, and test/large.py kills the real program.
-- That commands which run at once act as if they took turns.
+- Reading options and a run file's header, noticing that an input has changed, and ties for the
+  latest.
+- Printing a slice, and finding any damage before it starts. Whole commands are compared with a plain
+  model on generated grids, variables and boxes. Coordinates are tried to six decimal places.
+- That good input is accepted, and that different runs and chunks have different paths.
+- That an interrupted ingest ends with the same files when it's run again, and that a published run
+  survives. A simulation tries kills, power losses and a failing disk at their file operations, and
+  test/large.py kills the real program.
+- That commands which run at once act as if they took turns. An ingest and a publish are proved to
+  take the run's lock, but not to keep it.
