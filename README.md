@@ -97,7 +97,7 @@ that it succeeds or never panics. [src/layouts.stet](src/layouts.stet) defines w
 - The catalog that it saves has every entry of the one that it read, unchanged. If it succeeds, that
   has the run too, and was synced.
 - A catalog that's damaged or can't be read never passes for an empty one.
-- It saves no file but the catalog, and `list` and `slice` change no file at all.
+- It saves no file but the catalog, and nothing but an ingest or a publish changes any file.
 
 **Checked on every call:** a chunk's checksum, before it's saved and whenever it's read. So are the
 checksums of the manifest and the catalog, and that a manifest lists as many chunks as its grid has.

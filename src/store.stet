@@ -134,7 +134,11 @@ pub fn Store.make_folders(self, run: Run) {
 spec fn is_made(folder: Path) -> Bool { io.make_folders(folder, durable: true) returned _ }
 
 // Waits until no other command is working on the run. A kill releases the lock.
-pub fn Run.lock(self) -> io.Lock { io.lock("{@folder}/") }
+pub fn Run.lock(self) -> io.Lock {
+  claim never uses files except [io.lock]
+
+  io.lock("{@folder}/")
+}
 
 // True if the chunk's file was read, and had the checksum that the manifest lists.
 pub spec fn Run.found_intact(self, manifest: Manifest, number: Int) -> Bool {
