@@ -1,5 +1,4 @@
 // These tests run the real main on a simulated machine. The store is the folder s.
-import arrays
 import json
 import tasks
 import server/scenarios {
@@ -217,11 +216,13 @@ test "a quarter-degree slice names each point in full" with scenarios {
 
 type Millionths = Int where -90_000_000 <= it < 90_000_000
 
+fn with_next(first: Int) -> List<Int> { [first, first + 1] }
+
 // Each axis has two coordinates that are as close as they can be.
 test "a coordinate is printed and picked to its last decimal place" (firsts: [Millionths; 4])
     with scenarios {
-  [hours, levels, latitudes, longitudes] =
-    arrays.map(firsts, first => [first, first + 1].map(n => n))
+  (hours, levels) = (with_next(firsts[0]), with_next(firsts[1]))
+  (latitudes, longitudes) = (with_next(firsts[2]), with_next(firsts[3]))
   sample = Sample { places: 6, hours, levels, latitudes, longitudes }
   with_tool(() => {
     publish_sample(sample)
