@@ -8,7 +8,7 @@ import ./store { Problem, Run, Store }
 // It's safe to publish a run again. That checks its chunks, and changes nothing.
 pub fn publish(store: Store, name: RunName) {
   // A run enters the catalog only after each chunk of its manifest was found intact, and those
-  // have every point of its grid.
+  // have every point of its grid. All of its files are on disk by then, whoever wrote them.
   claim before Store.add_to_catalog(target, entry) {
     target == store
       and entry.run == name
@@ -16,7 +16,7 @@ pub fn publish(store: Store, name: RunName) {
         checked == store.run(name)
           and entry.issued == listed.grid.issued
           and entry.fingerprint == sum
-          and Run.sync_names(checked) returned _
+          and store.has_synced(checked)
           and every at in 0..listed.checksums.size {
             Run.read_chunk(checked, listed, at) returned _
           }

@@ -220,6 +220,14 @@ pub fn Run.sync_names(self) {
   io.sync(@folder)
 }
 
+// True if all that's in the run's folder was synced, and so was each name on the way to it.
+pub spec fn Store.has_synced(self, run: Run) -> Bool {
+  io.sync_tree(run.folder) returned _
+    and io.sync_parent(run.folder) returned _
+    and io.sync_parent(@runs_folder()) returned _
+    and io.sync_parent(@folder) returned _
+}
+
 // True if the run's manifest file was read, and held this manifest in bytes with this checksum.
 pub spec fn Run.has_read(self, manifest: Manifest, fingerprint: u64) -> Bool {
   any io.read(path, _) returned file {
