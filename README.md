@@ -58,8 +58,9 @@ Coordinates have at most six decimal places, and needn't be evenly spaced or cov
 
 Every file is written whole, synced and then renamed. An ingest works out each chunk's checksum from
 its input, writes the chunks that don't match, and saves the manifest last. A publish checks every
-chunk, and then replaces the catalog. Readers take no locks, and follow the checksums down from the
-catalog. Those are 64-bit xxHash, which finds accidents but not tampering.
+chunk, syncs the run's files in case they were copied in by hand, and then replaces the catalog.
+Readers take no locks, and follow the checksums down from the catalog. Those are 64-bit xxHash, which
+finds accidents but not tampering.
 
 On a four-core machine, a 5 GB run (1,200 quarter-degree global fields) took 10 s and 41 MB of
 memory to ingest, and 1 s to publish. With the files cached, one point at every hour and level took
@@ -93,7 +94,7 @@ that it succeeds or never panics. [src/layouts.stet](src/layouts.stet) defines w
 
 **Proved of a publish:**
 - A run is added to the catalog only after the chunk of every point in its grid has been read and
-  has matched its checksum, and its folders have been synced.
+  has matched its checksum, and its files and folders have been synced.
 - The catalog that it saves has every entry of the one that it read, unchanged. If it succeeds, that
   has the run too, and was synced.
 - A catalog that's damaged or can't be read never passes for an empty one.

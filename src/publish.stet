@@ -28,7 +28,7 @@ pub fn publish(store: Store, name: RunName) {
   }
 
   // It changes none of the run's files, and takes the lock that keeps an ingest from doing so.
-  claim never uses files except [files.read, Run.lock, Run.sync_names, Store.add_to_catalog]
+  claim never uses files except [files.read, Run.lock, Store.sync_run, Store.add_to_catalog]
   claim before Run.read_manifest(checked) { Run.lock(checked) returned _ }
   claim if succeeds { Store.add_to_catalog returned _ }
 
@@ -50,6 +50,6 @@ pub fn publish(store: Store, name: RunName) {
     layouts.every_point_has_a_chunk(manifest.layout(), point)
   }
 
-  run.sync_names()
+  store.sync_run(run)
   store.add_to_catalog(Entry { run: name, issued: manifest.grid.issued, fingerprint })
 }

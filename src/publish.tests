@@ -26,5 +26,7 @@ test "a run that was copied in is safely on disk once it's published" {
 
   entry = store.read_catalog().find("a") else panic("it's still published")
   manifest = store.run("a").published_manifest(entry)
-  for number in 0..4 { _ = store.run("a").read_chunk(manifest, number) }
+  for number in 0..4 {
+    expect store.run("a").read_chunk(manifest, number) == io.read("staging/runs/a/chunks/{number}")
+  }
 }

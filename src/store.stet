@@ -228,6 +228,17 @@ pub spec fn Store.has_synced(self, run: Run) -> Bool {
     and io.sync_parent(@folder) returned _
 }
 
+// Makes the whole run durable. Its files may have been copied in by a program that doesn't sync.
+pub fn Store.sync_run(self, run: Run) {
+  claim never uses files except [io.sync_tree, io.sync_parent]
+  claim if succeeds { @has_synced(run) }
+
+  io.sync_tree(run.folder)
+  io.sync_parent(run.folder)
+  io.sync_parent(@runs_folder())
+  io.sync_parent(@folder)
+}
+
 // True if the run's manifest file was read, and held this manifest in bytes with this checksum.
 pub spec fn Run.has_read(self, manifest: Manifest, fingerprint: u64) -> Bool {
   any io.read(path, _) returned file {
