@@ -25,3 +25,29 @@ test "an ingest doesn't follow a link into a published run's folder" {
   ingest_sample("b", 100) catch _ {}
   expect files_of_a() == before
 }
+
+// Puts a link to one of run a's files or folders in place of run b's.
+fn link_b_to_a() {
+  match each(0..4) {
+    0 => link("s/runs/b", "a")
+    1 => link("s/runs/b/manifest", "../a/manifest")
+    2 => link("s/runs/b/chunks", "../a/chunks")
+    else => link("s/runs/b/chunks/0", "../../a/chunks/0")
+  }
+}
+
+fn link(at: Path, target: Path) {
+  io.remove_tree(at)
+  file_details.make_symlink(target, at)
+}
+
+test "no link lets an ingest or a mending of one run change another that's published" {
+  ingest_sample("a", 0)
+  ingest_sample("b", 100)
+  publish.publish(Store("s"), "a")
+  if each(false, true) { publish.publish(Store("s"), "b") }
+  before = files_of_a()
+  link_b_to_a()
+  ingest_sample("b", 100) catch _ {}
+  expect files_of_a() == before
+}
