@@ -24,6 +24,8 @@
   begun, the earlier input can't be published.
 - A published run refuses any input but its own, with the same `--tile`. Ingesting that again mends
   its damaged chunks or manifest. A correction needs a new name.
+- The store's folder may be a link, but an ingest refuses a run whose own folder is one, and no
+  command follows a link out of the store.
 - A manifest that lists more or fewer chunks than its grid has counts as damaged.
 - Publishing a run again checks its chunks, and doesn't change which run is the latest.
 - An ingest or a publish waits for any other that's working on the same run.

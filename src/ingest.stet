@@ -35,6 +35,7 @@ pub fn ingest(store: Store, input: RunFile, side: Side) -> Summary {
   claim before complete_run(target, listed, _) { may_write(store, target, listed) }
 
   run = store.run(input.grid.run)
+  run.check_not_linked()
   store.make_folders(run)
   _lock = run.lock()
   published = store.read_catalog().find(run.name)

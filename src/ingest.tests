@@ -22,7 +22,7 @@ test "an ingest doesn't follow a link into a published run's folder" {
   publish.publish(Store("s"), "a")
   before = files_of_a()
   file_details.make_symlink("a", "s/runs/b")
-  ingest_sample("b", 100) catch _ {}
+  expect ingest_sample("b", 100) fails Problem.linked_folder("b")
   expect files_of_a() == before
 }
 

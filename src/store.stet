@@ -19,6 +19,7 @@ pub type Problem =
   | not_ingested(RunName)
   | unfinished(RunName)
   | already_published(RunName)
+  | linked_folder(RunName)
   | not_published(RunName)
   | nothing_published
   | no_such_variable(RunName, VariableName)
@@ -33,6 +34,7 @@ pub Problem is Shown {
       :unfinished(run) => "run {run} is incomplete: ingest it again"
       :already_published(run) =>
         "run {run} is already published, from other input or with another --tile"
+      :linked_folder(run) => "run {run} can't be ingested, since its folder in the store is a link"
       :not_published(run) => "no published run is named {run}"
       :nothing_published => "no run has been published"
       :no_such_variable(run, name) => "run {run} has no variable {name}"
@@ -113,6 +115,12 @@ fn Store.save_catalog(self, catalog: Catalog) {
   claim if succeeds { io.save returned _ }
 
   io.save(@catalog_path(), sealed.seal(json.encode(catalog)))
+}
+
+// Fails if the run's folder is a link, which could lead to another run's. The runtime already
+// refuses a link that leads out of the folder from inside it.
+pub fn Run.check_not_linked(self) {
+  if io.stat_no_follow(@folder)?.kind == :link { fail Problem.linked_folder(@name) }
 }
 
 // Each level has a call of its own, which makes its name durable even if a killed ingest made it.
