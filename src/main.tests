@@ -195,6 +195,24 @@ test "a repeated --variable gives each one once, in the run's order" with scenar
   })
 }
 
+test "any other option is refused if it's repeated" with scenarios {
+  with_tool(() => {
+    publish_sample(Sample { hours: [0, 6], levels: [850, 500] })
+    (option, first, second) = each(
+      ("--lon", "60:180", "-180:-60"),
+      ("--lat", "0", "10"),
+      ("--hours", "0", "6"),
+      ("--levels", "850", "500"),
+      ("--run", "b", "a"),
+    )
+
+    expect run_command("s slice {option} {first} {option} {second}") == CommandResult {
+      exit_code: 2,
+      stderr: "gridstore: {option} was given twice (see --help)\n",
+    }
+  })
+}
+
 test "a quarter-degree slice names each point in full" with scenarios {
   with_tool(() => {
     publish_sample(Sample {
