@@ -33,6 +33,7 @@ It exits with 2 for a wrong command line, and with 1 for any other failure.
 | `--format grid` | a run file in place of CSV |
 
 A range includes its ends, and one number stands for both. An axis with no option is taken whole.
+Only `--variable` can be repeated.
 
 ## Run files
 

@@ -95,7 +95,7 @@ fn list_runs(store: Store) {
 }
 
 fn main() -> u8 {
-  options = cli.read<Options>("gridstore") catch e { return cli.report(e) }
+  options = cli.read<Options>("gridstore", reject_repeats: true) catch e { return cli.report(e) }
   run(options) catch e { return io.report(1, "gridstore: {e}") }
   0
 }
