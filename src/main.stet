@@ -73,13 +73,11 @@ fn run(options: Options) {
     :ingest(file, how) => {
       input = run_files.open(file.path())
       summary = ingest.ingest(store, input, how.tile)
-      Console.print(
-        "ingested {input.grid.run}: {summary.written} chunks written, {summary.kept} kept"
-      )
+      print("ingested {input.grid.run}: {summary.written} chunks written, {summary.kept} kept")
     }
     :publish(name) => {
       publish.publish(store, name)
-      Console.print("published {name}")
+      print("published {name}")
     }
     :list => list_runs(store)
     :slice(asked) => output.print(slices.open(store, asked.query()), asked.format)
@@ -90,9 +88,12 @@ fn list_runs(store: Store) {
   catalog = store.read_catalog()
   latest = catalog.latest()
   for entry in catalog.entries.sorted_by(entry => entry.issued) {
-    Console.print("{entry.run} {entry.issued}{if entry == latest { " latest" } else { "" }}")
+    print("{entry.run} {entry.issued}{if entry == latest { " latest" } else { "" }}")
   }
 }
+
+// Unlike Console.print, this fails if the line is lost.
+fn print(line: Str) { io.with_stdout(add => add("{line}\n")) }
 
 fn main() -> u8 {
   options = cli.read<Options>("gridstore", reject_repeats: true) catch e { return cli.report(e) }
