@@ -53,6 +53,7 @@ pub fn Store.run(self, name: RunName) -> Run { Run { name, folder: "{@folder}/ru
 
 fn Store.catalog_path(self) -> Path { "{@folder}/catalog" }
 fn Store.runs_folder(self) -> Path { "{@folder}/runs" }
+fn Run.lock_path(self) -> Path { "{@folder}/" }
 fn Run.chunks_folder(self) -> Path { "{@folder}/chunks" }
 fn Run.chunk_path(self, number: Int) -> Path { "{@folder}/chunks/{number}" }
 fn Run.manifest_path(self) -> Path { "{@folder}/manifest" }
@@ -144,8 +145,9 @@ spec fn is_made(folder: Path) -> Bool { io.make_folders(folder, durable: true) r
 // Waits until no other command is working on the run. A kill releases the lock.
 pub fn Run.lock(self) -> io.Lock {
   claim never uses files except [io.lock]
+  claim if succeeds { io.lock(@lock_path(), shared: false) returned _ }
 
-  io.lock("{@folder}/")
+  io.lock(@lock_path())
 }
 
 // True if the chunk's file was read, and had the checksum that the manifest lists.
