@@ -98,7 +98,8 @@ that it succeeds or never panics. [src/layouts.stet](src/layouts.stet) defines w
   has matched its checksum, and its files and folders have been synced.
 - The catalog that it saves has every entry of the one that it read, unchanged. If it succeeds, that
   has the run too, and was synced.
-- A catalog that's damaged or can't be read never passes for an empty one.
+- A catalog that's damaged or can't be read never passes for an empty one. A missing one does, so
+  published runs are hidden and can be replaced until they're published again.
 - It saves no file but the catalog, and nothing but an ingest or a publish changes any file.
 
 **Checked on every call:** a chunk's checksum, before it's saved and whenever it's read. So are the
@@ -110,7 +111,8 @@ The proofs rest on those checks, and take two files with one checksum to be the 
   latest.
 - Printing a slice, and finding any damage before it starts. Whole commands are compared with a plain
   model on generated grids, variables and boxes. Coordinates are tried to six decimal places.
-- That good input is accepted, and that different runs and chunks have different paths.
+- That good input is accepted, and that different runs and chunks have different files, even if
+  there are links in the store.
 - That an interrupted ingest ends with the same files when it's run again, and that a published run
   survives. A simulation tries kills, power losses and a failing disk at their file operations, and
   test/large.py kills the real program.
