@@ -111,8 +111,8 @@ The proofs rest on those checks, and take two files with one checksum to be the 
   latest.
 - Printing a slice, and finding any damage before it starts. Whole commands are compared with a plain
   model on generated grids, variables and boxes. Coordinates are tried to six decimal places.
-- That good input is accepted, and that different runs and chunks have different files, even if
-  there are links in the store.
+- That good input is accepted, that different runs and chunks have different paths, and that an
+  ingest doesn't follow a link into another run's folder.
 - That an interrupted ingest ends with the same files when it's run again, and that a published run
   survives. A simulation tries kills, power losses and a failing disk at their file operations, and
   test/large.py kills the real program.
