@@ -640,3 +640,21 @@ test "once a correction has begun, the input that it replaces can't be published
     expect run_command("s publish a") == refusal("run a is incomplete: ingest it again")
   })
 }
+
+// The ticket's two runs, which were issued at the same moment.
+fn publish_first_and_its_correction() {
+  publish_sample(Sample { run: "first", first_value: 100 })
+  publish_sample(Sample { run: "corrected", first_value: 200 })
+  write_file("other.grid", Sample { run: "first", first_value: 300 }.file())
+}
+
+test "while the catalog is missing, no command prints anything or changes a run" with scenarios {
+  with_tool(() => {
+    publish_first_and_its_correction()
+    remove_file("s/catalog")
+    before = files_in("s")
+    command = each("list", "slice", "ingest other.grid --tile 2", "publish corrected")
+    expect run_command("s {command}") == refusal("the catalog is missing: run recover")
+    expect files_in("s") == before
+  })
+}
