@@ -658,3 +658,130 @@ test "while the catalog is missing, no command prints anything or changes a run"
     expect files_in("s") == before
   })
 }
+
+// The first two tie for the latest.
+table Name | issued: Str {
+  a        | "2027-01-06T06:00:00.000Z"
+  b        | "2027-01-06T06:00:00.000Z"
+  early    | "2027-01-06T00:00:00.000Z"
+}
+
+data Input { run: Name, is_other: Bool }
+
+fn Input.value(self) -> Int {
+  Int(@run) * 10 + if @is_other { 1 } else { 0 }
+}
+
+fn Input.sample(self) -> Sample {
+  Sample {
+    run: @run.name,
+    issued: @run.issued,
+    latitudes: [0],
+    longitudes: [0],
+    first_value: @value(),
+  }
+}
+
+fn Input.csv(self) -> Text { csv_header + "{@run.name},t,0,850,0,0,{@value()}\n" }
+
+type Event =
+  | ingest(Input)
+  | publish(Name)
+  | ingest_and_publish(Input)
+  | remove_catalog
+  | damage_catalog
+  | restore_catalog(backup: u8)
+
+type Events = List<Event> where it.size <= 16
+
+// What the operator knows of the store, from the ticket's words.
+data History {
+  ingested: Map<Text, Input> = Map(),
+  published: List<Input> = [],
+  listed: Int? = 0,                     // how many of those the catalog has, or none if it's lost
+  backups: List<(List<u8>, Int)> = [],  // each catalog so far, and how many runs it has
+}
+
+fn expect_to_need_recover(arguments: Str) {
+  before = files_in("s")
+  ended = run_command(arguments)
+  expect ended.exit_code == 1 and ended.stdout == "" and ended.stderr.contains("run recover")
+  expect files_in("s") == before
+}
+
+fn History.ingest(edit self, input: Input) {
+  write_file("in.grid", input.sample().file())
+  if @listed is none { return expect_to_need_recover("s ingest in.grid") }
+
+  is_refused = @published.any(other => other.run == input.run and other != input)
+  expect run_command("s ingest in.grid").exit_code == if is_refused { 1 } else { 0 }
+  if not is_refused { @ingested[input.run.name] = input }
+}
+
+fn History.publish(edit self, run: Name) {
+  command = "s publish {run.name}"
+  if @listed is none { return expect_to_need_recover(command) }
+
+  expect run_command(command).exit_code == if @ingested.has(run.name) { 0 } else { 1 }
+  input = @ingested.get(run.name) else return
+  if not @published.has(input) { @published.push(input) }
+  @listed = @published.size
+  @backups.push((files_in("s")["catalog"], @published.size))
+}
+
+fn History.play(edit self, event: Event) {
+  match event {
+    :ingest(input) => @ingest(input)
+    :publish(run) => @publish(run)
+    :ingest_and_publish(input) => {
+      @ingest(input)
+      @publish(input.run)
+    }
+    _ if @published.is_empty() => {}  // There's no catalog yet.
+    :remove_catalog => {
+      if files_in("s").has("catalog") { remove_file("s/catalog") }
+      @listed = none
+    }
+    :damage_catalog => {
+      write_file("s/catalog", "garbage\n")
+      @listed = none
+    }
+    :restore_catalog(backup) => {
+      (file, count) = @backups[Int(backup) % @backups.size]
+      write_file("s/catalog", file)
+      @listed = count
+    }
+  }
+}
+
+fn History.check_answers(self) {
+  count = @listed else {
+    for command in reads { expect_to_need_recover(command) }
+    return
+  }
+
+  in_order = @published[..count].sorted_by(input => input.run.issued)
+  var lines = ""
+  for input in in_order {
+    is_latest = input == in_order.last()
+    lines.add("{input.run.name} {input.run.issued}{if is_latest { " latest" } else { "" }}\n")
+    expect output_of("s slice --run {input.run.name}") == input.csv()
+    if is_latest { expect output_of("s slice") == input.csv() }
+  }
+
+  expect output_of("s list") == lines
+}
+
+test "whatever happens to the catalog, published runs keep their values and their order" (
+  events: Events,
+) with scenarios {
+  set_time_limit(120s)
+  with_tool(() => {
+    var history = History {}
+    history.ingest(Input { run: :a, is_other: false })
+    for event in events {
+      history.play(event)
+      history.check_answers()
+    }
+  })
+}
