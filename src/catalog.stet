@@ -29,6 +29,25 @@ pub fn Catalog.add(edit self, entry: Entry) {
   if @find(entry.run) is none { @entries.push(entry) }
 }
 
+// True if it has the ledger's entries in their order, and then only what the catalog adds to them.
+pub spec fn Catalog.is_union_of(self, ledger: Catalog, catalog: Catalog) -> Bool {
+  ledger.entries.size <= @entries.size
+    and @entries[..ledger.entries.size] == ledger.entries
+    and (every entry in catalog.entries { @entries.has(entry) })
+    and every entry in @entries { ledger.entries.has(entry) or catalog.entries.has(entry) }
+}
+
+// Returns the ledger or the catalog, whichever has all the runs. Either may be an older copy. If
+// neither is, one of them isn't this store's, and the result is none.
+pub fn Catalog.reconciled_with(self, catalog: Catalog) -> Catalog? {
+  claim if result is some(published) { published.is_union_of(self, catalog) }
+  claim if @entries.starts_with(catalog.entries) { result == self }
+  claim if catalog.entries.starts_with(@entries) { result == catalog }
+
+  if catalog.entries.starts_with(@entries) { return catalog }
+  if catalog.entries.all(entry => @entries.has(entry)) { self } else { none }
+}
+
 // Returns the run that was issued last. In a tie, it's the one that was published last.
 pub fn Catalog.latest(self) -> Entry? {
   claim (result is none) == @entries.is_empty()

@@ -30,15 +30,16 @@ pub fn ingest(store: Store, input: RunFile, side: Side) -> Summary {
     Run.remove_manifest,
     complete_run,
   ]
-  claim before Store.read_catalog(_) { Run.lock(store.run(input.grid.run)) returned _ }
+  claim before Store.read_published(_) { Run.lock(store.run(input.grid.run)) returned _ }
   claim before Run.remove_manifest(target) { is_unpublished(store, target) }
   claim before complete_run(target, listed, _) { may_write(store, target, listed) }
 
+  store.check_catalog()
   run = store.run(input.grid.run)
   run.check_not_linked()
   store.make_folders(run)
   _lock = run.lock()
-  published = store.read_catalog().find(run.name)
+  published = store.read_published().find(run.name)
 
   // From here on, an earlier input with this name can't be published by mistake.
   if published is none { run.remove_manifest() }
@@ -157,7 +158,7 @@ spec fn is_done(run: Run, manifest: Manifest, number: Int) -> Bool {
 
 spec fn is_unpublished(store: Store, run: Run) -> Bool {
   run == store.run(run.name)
-    and any Store.read_catalog(from) returned published {
+    and any Store.read_published(from) returned published {
       from == store and published.find(run.name) is none
     }
 }
@@ -165,7 +166,7 @@ spec fn is_unpublished(store: Store, run: Run) -> Bool {
 // True if the run isn't published, or was published with this very manifest.
 spec fn may_write(store: Store, run: Run, manifest: Manifest) -> Bool {
   run == store.run(run.name)
-    and any Store.read_catalog(from) returned published {
+    and any Store.read_published(from) returned published {
       from == store
         and if published.find(run.name) is some(entry) {
           entry.fingerprint == manifest.fingerprint()

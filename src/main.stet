@@ -13,8 +13,8 @@ import ./run_files
 import ./slices { Query }
 import ./store { Store }
 
-// The catalog is written in just one way, which begins by checking the run's chunks.
-claim never uses Store.save_catalog except [Store.add_to_catalog]
+// The catalog and the ledger are written in just one way, which begins by checking the chunks.
+claim never uses store.save_record except [Store.add_to_catalog]
 claim never uses Store.add_to_catalog except [publish.publish]
 
 // Only an ingest and a publish change the store.

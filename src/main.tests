@@ -157,15 +157,13 @@ test "a published run isn't changed by another publish or by other input" with s
   })
 }
 
-test "a damaged catalog is reported, and can be rebuilt" with scenarios {
+test "a damaged catalog is reported" with scenarios {
   with_tool(() => {
     publish_sample(Sample {})
-    before = files_in("s")
     damage("s/catalog")
+    before = files_in("s")
     expect run_command(each("s list", "s publish a", ingest_a))
-      == refusal("the catalog is damaged: remove it, and publish each run again")
-    remove_file("s/catalog")
-    _ = output_of("s publish a")
+      == refusal("the catalog is damaged: run recover")
     expect files_in("s") == before
   })
 }
@@ -308,7 +306,7 @@ test "any damage to a file that a slice needs gives an error, and no output" (
 
     write_file(file.path, contents)
     expect run_command("s slice --format {each("csv", "grid")}") == refusal(match file {
-      :catalog => "the catalog is damaged: remove it, and publish each run again"
+      :catalog => "the catalog is damaged: run recover"
       :manifest => "the manifest of run a is missing or damaged: ingest the run again"
       :first_chunk => "chunk 0 of run a is missing or damaged: ingest the run again"
       :last_chunk => "chunk 3 of run a is missing or damaged: ingest the run again"
@@ -653,9 +651,11 @@ test "while the catalog is missing, no command prints anything or changes a run"
     publish_first_and_its_correction()
     remove_file("s/catalog")
     before = files_in("s")
-    command = each("list", "slice", "ingest other.grid --tile 2", "publish corrected")
+    command =
+      each("list", "slice", "ingest other.grid", "ingest a.grid", "publish corrected", "publish a")
     expect run_command("s {command}") == refusal("the catalog is missing: run recover")
     expect files_in("s") == before
+    expect not main_host().edit_disk((edit disk) => disk.is_folder("s/runs/a"))
   })
 }
 

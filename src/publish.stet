@@ -32,6 +32,7 @@ pub fn publish(store: Store, name: RunName) {
   claim before Run.read_manifest(checked) { Run.lock(checked) returned _ }
   claim if succeeds { Store.add_to_catalog returned _ }
 
+  store.check_catalog()
   run = store.run(name)
   _lock = run.lock() catch io.Error { reason: :missing, .. } { fail Problem.not_ingested(name) }
 

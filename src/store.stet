@@ -1,6 +1,7 @@
 // Knows where a store's files are, and is the only module that reads or writes them.
 //
-//     catalog              the Catalog. Replacing this file is what publishes a run
+//     catalog              the Catalog. Replacing this file is what shows a run to readers
+//     ledger               the same, but saved first. It's what protects a published run
 //     runs/NAME/chunks/N   the values of chunk N
 //     runs/NAME/manifest   the run's Manifest, which is saved after all of its chunks
 import io
@@ -26,6 +27,9 @@ pub type Problem =
   | damaged_chunk(RunName, Int)
   | damaged_manifest(RunName)
   | damaged_catalog
+  | missing_catalog
+  | damaged_ledger
+  | records_disagree
 
 pub Problem is Shown {
   fn text(self) -> LogLine {
@@ -42,7 +46,11 @@ pub Problem is Shown {
         "chunk {number} of run {run} is missing or damaged: ingest the run again"
       :damaged_manifest(run) =>
         "the manifest of run {run} is missing or damaged: ingest the run again"
-      :damaged_catalog => "the catalog is damaged: remove it, and publish each run again"
+      :damaged_catalog => "the catalog is damaged: run recover"
+      :missing_catalog => "the catalog is missing: run recover"
+      :damaged_ledger => "the ledger is damaged: run recover"
+      :records_disagree =>
+        "the catalog and the ledger disagree: remove the one that's wrong, and run recover"
     }
   }
 }
@@ -52,6 +60,7 @@ pub fn Store.new(folder: Path) -> Store { Store { folder } }
 pub fn Store.run(self, name: RunName) -> Run { Run { name, folder: "{@folder}/runs/{name}" } }
 
 fn Store.catalog_path(self) -> Path { "{@folder}/catalog" }
+fn Store.ledger_path(self) -> Path { "{@folder}/ledger" }
 fn Store.runs_folder(self) -> Path { "{@folder}/runs" }
 fn Run.lock_path(self) -> Path { "{@folder}/" }
 fn Run.chunks_folder(self) -> Path { "{@folder}/chunks" }
@@ -62,60 +71,140 @@ fn read_if_there(path: Path) -> List<u8>? {
   io.read(path) catch io.Error { reason: :missing, .. } { none }
 }
 
-pub fn Store.read_catalog(self) -> Catalog {
-  // A catalog that's damaged or can't be read never passes for an empty one.
-  claim if succeeds {
-    (result.entries.is_empty() and any io.read(path, _) failed problem {
-      path == @catalog_path() and problem.reason is :missing
-    })
-      or any io.read(path, _) returned file {
-        path == @catalog_path()
-          and sealed.unseal(file) is some(contents)
-          and json.means_as_saved(json.unmarked(contents), result)
-      }
-  }
+// What the catalog's file or the ledger's turned out to hold.
+type Record = missing | damaged | intact(Catalog)
 
-  file = read_if_there(@catalog_path()) else {
-    // A mistyped folder shouldn't pass for a store with no runs.
-    if not io.exists(@folder) { fail io.error(@folder, :missing) }
-    return Catalog {}
+// True if the file was read, and held this list of runs.
+spec fn was_read(file_path: Path, catalog: Catalog) -> Bool {
+  any io.read(path, _) returned file {
+    path == file_path
+      and sealed.unseal(file) is some(contents)
+      and json.means_as_saved(json.unmarked(contents), catalog)
   }
-
-  json.decode_saved<Catalog>(sealed.unseal(file) else fail Problem.damaged_catalog)
 }
 
-// This saves the catalog even if it already had the run, since the publish that added it may have
-// been killed before the catalog was durable.
+spec fn was_missing(file_path: Path) -> Bool {
+  any io.read(path, _) failed problem { path == file_path and problem.reason is :missing }
+}
+
+fn read_record(path: Path) -> Record {
+  claim if succeeds and result is :intact(catalog) { was_read(path, catalog) }
+  claim if succeeds and result is :missing { was_missing(path) }
+
+  file = read_if_there(path) else return :missing
+  contents = sealed.unseal(file) else return :damaged
+  :intact(json.decode_saved<Catalog>(contents))
+}
+
+// Returns the runs that readers see.
+pub fn Store.read_catalog(self) -> Catalog {
+  // A catalog that's damaged or can't be read never passes for an empty one. Nor does one that's
+  // missing from a store with a ledger.
+  claim if succeeds {
+    was_read(@catalog_path(), result)
+      or (result.entries.is_empty()
+        and was_missing(@catalog_path())
+        and io.exists(@ledger_path()) returned false)
+  }
+
+  // This comes first, or a store's first publish could make both files between the two looks.
+  has_ledger = io.exists(@ledger_path())
+  match read_record(@catalog_path()) {
+    :intact(catalog) => catalog
+    :damaged => fail Problem.damaged_catalog
+    :missing => {
+      if has_ledger { fail Problem.missing_catalog }
+
+      // A mistyped folder shouldn't pass for a store with no runs.
+      if not io.exists(@folder) { fail io.error(@folder, :missing) }
+      Catalog {}
+    }
+  }
+}
+
+// Fails if the catalog is lost. The store needn't exist yet.
+pub fn Store.check_catalog(self) {
+  if io.exists(@folder) { _ = @read_catalog() }
+}
+
+// Returns the runs that refuse other input. Readers don't see them all if the catalog is an older
+// copy, or a publish was killed.
+pub fn Store.read_published(self) -> Catalog {
+  // It has all the runs of both files, in the ledger's order, and no others.
+  claim if succeeds {
+    any Store.read_catalog(from) returned listed {
+      from == self
+        and ((was_missing(@ledger_path()) and result == listed)
+          or any read_record(path) returned :intact(ledger) {
+            path == @ledger_path() and result.is_union_of(ledger, listed)
+          })
+    }
+  }
+
+  record = read_record(@ledger_path())
+  catalog = @read_catalog()
+  match record {
+    :intact(ledger) => ledger.reconciled_with(catalog) else fail Problem.records_disagree
+    :damaged => fail Problem.damaged_ledger
+    :missing => catalog
+  }
+}
+
+// This saves both files even if they already had the run, since the publish that added it may have
+// been killed before they were durable.
 pub fn Store.add_to_catalog(self, entry: Entry) {
-  // No published run is dropped from the catalog or replaced in it.
-  claim before Store.save_catalog(_, now) {
-    last Store.read_catalog(_) returned was
+  // No published run is dropped from either file or replaced in it.
+  claim before save_record(path, now) {
+    (path == @catalog_path() or path == @ledger_path())
+      and last Store.read_published(_) returned was
       and (now.entries == was.entries or now.entries == was.entries + [entry])
   }
 
-  // If it succeeds, the run is in the catalog, and that's durable.
+  // If it succeeds, the run is in both files, and that's durable.
   claim if succeeds {
-    any Store.save_catalog(target, now) returned _ { target == self and now.entries.has(entry) }
+    any Store.save_records(target, now) returned _ { target == self and now.entries.has(entry) }
   }
 
-  claim never uses files except [files.read, io.lock, Store.save_catalog]
+  claim never uses files except [files.read, io.lock, save_record]
 
   _lock = io.lock("{@folder}/")
-  var catalog = @read_catalog()
+  var catalog = @read_published()
+
+  // A ledger with no catalog means that one was lost, so a kill mustn't leave that.
+  if catalog.entries.is_empty() { save_record(@catalog_path(), catalog) }
+
   catalog.add(entry)
   if catalog.find(entry.run) != entry { fail Problem.damaged_manifest(entry.run) }
-  @save_catalog(catalog)
+  @save_records(catalog)
 }
 
-fn Store.save_catalog(self, catalog: Catalog) {
+fn Store.save_records(self, catalog: Catalog) {
+  // A run is never listed before it's safely in the ledger.
+  claim never uses files except [save_record]
+  claim before save_record(path, saved) {
+    saved == catalog
+      and (path == @ledger_path()
+        or (path == @catalog_path() and save_record(@ledger_path(), catalog) returned _))
+  }
+
+  claim if succeeds {
+    save_record(@ledger_path(), catalog) returned _
+      and save_record(@catalog_path(), catalog) returned _
+  }
+
+  save_record(@ledger_path(), catalog)
+  save_record(@catalog_path(), catalog)
+}
+
+fn save_record(path: Path, catalog: Catalog) {
   claim never uses files except [io.save]
-  claim before io.save(path, file, durable) {
-    path == @catalog_path() and file == sealed.seal(json.encode(catalog)) and durable
+  claim before io.save(target, file, durable) {
+    target == path and file == sealed.seal(json.encode(catalog)) and durable
   }
 
   claim if succeeds { io.save returned _ }
 
-  io.save(@catalog_path(), sealed.seal(json.encode(catalog)))
+  io.save(path, sealed.seal(json.encode(catalog)))
 }
 
 // Fails if the run's folder is a link, which could lead to another run's. The runtime already
