@@ -13,12 +13,12 @@ import ./run_files
 import ./slices { Query }
 import ./store { Store }
 
-// The catalog and the ledger are written in just one way, which begins by checking the chunks.
-claim never uses store.save_record except [Store.add_to_catalog]
+// A run is published in just one way, which begins by checking its chunks. A recover adds none.
+claim never uses store.save_record except [Store.add_to_catalog, Store.recover]
 claim never uses Store.add_to_catalog except [publish.publish]
 
-// Only an ingest and a publish change the store.
-claim never uses files except [files.read, ingest.ingest, publish.publish]
+// Only an ingest, a publish and a recover change the store.
+claim never uses files except [files.read, ingest.ingest, publish.publish, Store.recover]
 
 // Keeps weather forecast runs in the folder STORE, and serves slices of them.
 data Options { store: cli.File, command: Command }
@@ -28,6 +28,7 @@ type Command =
   | publish(run: RunName)                  // check every chunk of a run, and show it to readers
   | list                                   // list the published runs
   | slice(SliceOptions)                    // print part of a published run
+  | recover                                // put a missing, damaged or outdated catalog right
 
 data IngestOptions {
   tile: chunks.Side = chunks.default_side,  // cut each field into chunks of N by N points
@@ -81,6 +82,7 @@ fn run(options: Options) {
     }
     :list => list_runs(store)
     :slice(asked) => output.print(slices.open(store, asked.query()), asked.format)
+    :recover => print("recovered {store.recover().entries.size} published runs")
   }
 }
 

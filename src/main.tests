@@ -157,13 +157,14 @@ test "a published run isn't changed by another publish or by other input" with s
   })
 }
 
-test "a damaged catalog is reported" with scenarios {
+test "a damaged catalog is reported, and can be recovered" with scenarios {
   with_tool(() => {
     publish_sample(Sample {})
-    damage("s/catalog")
     before = files_in("s")
+    damage("s/catalog")
     expect run_command(each("s list", "s publish a", ingest_a))
       == refusal("the catalog is damaged: run recover")
+    expect output_of("s recover") == "recovered 1 published runs\n"
     expect files_in("s") == before
   })
 }
@@ -691,6 +692,7 @@ type Event =
   | remove_catalog
   | damage_catalog
   | restore_catalog(backup: u8)
+  | recover
 
 type Events = List<Event> where it.size <= 16
 
@@ -729,6 +731,11 @@ fn History.publish(edit self, run: Name) {
   @backups.push((files_in("s")["catalog"], @published.size))
 }
 
+fn History.recover(edit self) {
+  expect output_of("s recover") == "recovered {@published.size} published runs\n"
+  @listed = @published.size
+}
+
 fn History.play(edit self, event: Event) {
   match event {
     :ingest(input) => @ingest(input)
@@ -737,6 +744,7 @@ fn History.play(edit self, event: Event) {
       @ingest(input)
       @publish(input.run)
     }
+    :recover => @recover()
     _ if @published.is_empty() => {}  // There's no catalog yet.
     :remove_catalog => {
       if files_in("s").has("catalog") { remove_file("s/catalog") }
@@ -783,5 +791,116 @@ test "whatever happens to the catalog, published runs keep their values and thei
       history.play(event)
       history.check_answers()
     }
+
+    history.recover()
+    history.check_answers()
+  })
+}
+
+fn lose(path: Str) {
+  if each(true, false) { remove_file(path) } else { damage(path) }
+}
+
+test "recover changes nothing in a healthy store, and needs the store's folder" with scenarios {
+  with_tool(() => {
+    expect run_command("s recover") == refusal("\"s/\": no such file or folder")
+    expect run_command("s list").exit_code == 1
+    _ = output_of(ingest_a)
+    count = each(0, 2)
+    if count == 2 { publish_first_and_its_correction() }
+    before = files_in("s")
+    expect output_of("s recover") == "recovered {count} published runs\n"
+    expect files_in("s") == before
+  })
+}
+
+test "recover brings in no run that was only ingested, or only copied in" with scenarios {
+  with_tool(() => {
+    publish_first_and_its_correction()
+    before = output_of("s list")
+    _ = output_of(ingest_a)
+    write_file("b.grid", Sample { run: "b" }.file())
+    _ = output_of("elsewhere ingest b.grid")
+    _ = output_of("elsewhere publish b")
+    for path, contents in files_in("elsewhere/runs") { write_file("s/runs/{path}", contents) }
+    lose("s/catalog")
+    expect output_of("s recover") == "recovered 2 published runs\n"
+    expect output_of("s list") == before
+  })
+}
+
+test "a damaged run is recovered too, and only its own input mends it" with scenarios {
+  with_tool(() => {
+    publish_first_and_its_correction()
+    (files, listed) = (files_in("s"), output_of("s list"))
+    lose("s/runs/first/{each("manifest", "chunks/0")}")
+    lose("s/catalog")
+    expect output_of("s recover") == "recovered 2 published runs\n"
+    expect output_of("s list") == listed
+    expect run_command("s ingest other.grid --tile 2")
+      == refusal("run first is already published, from other input or with another --tile")
+    _ = output_of("s ingest first.grid --tile 2")
+    expect files_in("s") == files
+  })
+}
+
+test "a damaged ledger stops writers but not readers, until it's recovered" with scenarios {
+  with_tool(() => {
+    publish_sample(Sample {})
+    (files, slice) = (files_in("s"), output_of("s slice"))
+    damage("s/ledger")
+    expect output_of("s slice") == slice
+    expect run_command(each(ingest_a, "s publish a"))
+      == refusal("the ledger is damaged: run recover")
+    expect output_of("s recover") == "recovered 1 published runs\n"
+    expect files_in("s") == files
+  })
+}
+
+test "with no intact catalog or ledger, recover refuses and names a way out" with scenarios {
+  with_tool(() => {
+    publish_sample(Sample {})
+    healthy = files_in("s")
+    for path in ["s/catalog", "s/ledger"] { damage(path) }
+    if each(true, false) { remove_file(each("s/catalog", "s/ledger")) }
+    before = files_in("s")
+    expect run_command("s recover") == refusal(
+      "no intact catalog or ledger: restore one, or remove both and publish each run again"
+    )
+    expect files_in("s") == before
+    expect_to_need_recover("s list")
+
+    if each(true, false) {
+      name = each("catalog", "ledger")
+      write_file("s/{name}", healthy[name])
+      _ = output_of("s recover")
+    } else {
+      for name in ["catalog", "ledger"] {
+        if before.has(name) { remove_file("s/{name}") }
+      }
+
+      _ = output_of("s publish a")
+    }
+
+    expect files_in("s") == healthy
+  })
+}
+
+test "another store's catalog or ledger is never mixed with this one's" with scenarios {
+  with_tool(() => {
+    publish_first_and_its_correction()
+    healthy = files_in("s")
+    (input, run) = each(("a.grid", "a"), ("other.grid", "first"))
+    _ = output_of("elsewhere ingest {input} --tile 2")
+    _ = output_of("elsewhere publish {run}")
+    name = each("catalog", "ledger")
+    write_file("s/{name}", files_in("elsewhere")[name])
+    expect run_command(each("s recover", "s publish first", "s ingest other.grid --tile 2"))
+      == refusal(
+        "the catalog and the ledger disagree: remove the one that's wrong, and run recover"
+      )
+    remove_file("s/{name}")
+    _ = output_of("s recover")
+    expect files_in("s") == healthy
   })
 }

@@ -30,6 +30,7 @@ pub type Problem =
   | missing_catalog
   | damaged_ledger
   | records_disagree
+  | records_lost
 
 pub Problem is Shown {
   fn text(self) -> LogLine {
@@ -51,6 +52,8 @@ pub Problem is Shown {
       :damaged_ledger => "the ledger is damaged: run recover"
       :records_disagree =>
         "the catalog and the ledger disagree: remove the one that's wrong, and run recover"
+      :records_lost =>
+        "no intact catalog or ledger: restore one, or remove both and publish each run again"
     }
   }
 }
@@ -90,6 +93,9 @@ spec fn was_missing(file_path: Path) -> Bool {
 fn read_record(path: Path) -> Record {
   claim if succeeds and result is :intact(catalog) { was_read(path, catalog) }
   claim if succeeds and result is :missing { was_missing(path) }
+  claim if succeeds and result is :damaged {
+    any io.read(read, _) returned file { read == path and sealed.unseal(file) is none }
+  }
 
   file = read_if_there(path) else return :missing
   contents = sealed.unseal(file) else return :damaged
@@ -176,6 +182,57 @@ pub fn Store.add_to_catalog(self, entry: Entry) {
   catalog.add(entry)
   if catalog.find(entry.run) != entry { fail Problem.damaged_manifest(entry.run) }
   @save_records(catalog)
+}
+
+// Puts the catalog and the ledger right, each from the other, and returns what they then hold.
+pub fn Store.recover(self) -> Catalog {
+  // It takes its runs from those two files alone, and drops none that an intact one has.
+  claim before Store.save_records(target, now) { target == self and @has_recovered(now) }
+  claim if succeeds {
+    @has_recovered(result)
+      and (Store.save_records(self, result) returned _
+        or (result.entries.is_empty() and was_missing(@ledger_path())))
+  }
+
+  claim never uses files except [files.read, io.lock, Store.save_records]
+
+  _lock = io.lock("{@folder}/")
+  in_ledger = read_record(@ledger_path())
+  in_catalog = read_record(@catalog_path())
+  published = match (in_ledger, in_catalog) {
+    (:intact(ledger), :intact(catalog)) =>
+      ledger.reconciled_with(catalog) else fail Problem.records_disagree
+    (:intact(survivor), _) | (_, :intact(survivor)) => survivor
+    (:missing, :missing) => Catalog {}
+    else => fail Problem.records_lost
+  }
+
+  // A store gets no ledger until something is published.
+  if in_ledger is :missing and published.entries.is_empty() { return published }
+
+  @save_records(published)
+  published
+}
+
+// True if both files were read, and these are the runs of those that were intact. If neither was,
+// there are no runs, and both have to be missing.
+spec fn Store.has_recovered(self, runs: Catalog) -> Bool {
+  any read_record(ledger_path) returned in_ledger {
+    ledger_path == @ledger_path() and any read_record(catalog_path) returned in_catalog {
+      catalog_path == @catalog_path()
+        and if in_ledger is :intact(ledger) {
+          if in_catalog is :intact(catalog) {
+            runs.is_union_of(ledger, catalog)
+          } else {
+            runs == ledger
+          }
+        } else if in_catalog is :intact(catalog) {
+          runs == catalog
+        } else {
+          in_ledger is :missing and in_catalog is :missing and runs.entries.is_empty()
+        }
+    }
+  }
 }
 
 fn Store.save_records(self, catalog: Catalog) {

@@ -28,13 +28,23 @@ expect_exit 0 deep/store publish a
 expect_exit 0 deep/store slice --lon 90:-180
 expect_output run,variable,hour,level,latitude,longitude,value a,t,0,850,0,90,1 a,t,0,850,0,-180,1
 
+rm deep/store/catalog
+expect_exit 1 deep/store list
+grep -q recover err
+expect_exit 0 deep/store recover
+expect_output 'recovered 1 published runs'
+expect_exit 0 deep/store list
+expect_output 'a 2027-01-06T00:00:00.000Z latest'
+expect_exit 1 deep/missing recover
+[ ! -e deep/missing ]
+
 expect_exit 2 deep/store slice --lon 0:361
 expect_exit 2 deep/store slice --lat 170:-170
 expect_exit 2 deep/store publish ../a
 expect_exit 1 deep/store ingest deep
 
 # Output that can't be written is a failure like any other.
-for command in 'ingest a.grid --tile 2' 'publish a' list slice; do
+for command in 'ingest a.grid --tile 2' 'publish a' list slice recover; do
   code=0
   "$PROGRAM" deep/store $command > /dev/full 2> err || code=$?
   [ "$code" = 1 ] || { echo "$command > /dev/full: exited with $code: $(cat err)"; exit 1; }
