@@ -904,3 +904,105 @@ test "another store's catalog or ledger is never mixed with this one's" with sce
     expect files_in("s") == healthy
   })
 }
+
+fn write_old_run(run: Str, hour: Str, value: Str, checksum: Str, seal: Str) {
+  write_file("s/runs/{run}/chunks/0", value)
+  write_file("s/runs/{run}/manifest", concat([
+    "{seal}\n\{\"grid\":\{\"run\":\"{run}\",\"issued\":\"{hour}:00:00.000Z\",",
+    `"variables":["t"],"hours":[0.000000],"levels":[850.000000],"latitudes":[0.000000],`,
+    "\"longitudes\":[0.000000]},\"side\":256,\"checksums\":[{checksum}]}",
+  ]))
+}
+
+// The ticket's store, byte for byte as the program wrote it before it kept a ledger.
+fn write_old_store() {
+  write_old_run("first", "2027-01-06T00", "AAAA", "14934136162678488695", "40a83a2b6ef12a3b")
+  write_old_run("corrected", "2027-01-06T00", "CCCC", "54065402187114691", "0121e4ec9f83e769")
+  write_old_run("draft", "2027-01-06T06", "EEEE", "17614905367086330671", "cb4003f7ba85c57a")
+  write_old_run("overnight", "2027-01-05T18", "DDDD", "17717040085086810772", "3e4a87f8bc3f19cf")
+  write_file("s/catalog", concat([
+    "6974e9eb101929ef\n",
+    `{"entries":[`,
+    `{"run":"first","issued":"2027-01-06T00:00:00.000Z","fingerprint":4659037772734081595},`,
+    `{"run":"corrected","issued":"2027-01-06T00:00:00.000Z","fingerprint":81597973209016169}]}`,
+  ]))
+}
+
+fn write_other_input(run: Str) {
+  write_file("other.grid", concat([
+    "\{\"run\":\"{run}\",\"issued\":\"2027-01-06T00:00:00Z\",",
+    `"variables":["t"],"hours":[0],"levels":[850],"latitudes":[0],"longitudes":[0]}`,
+    "\nBBBB",
+  ]))
+}
+
+const old_list = "first 2027-01-06T00:00:00.000Z\ncorrected 2027-01-06T00:00:00.000Z latest\n"
+
+test "the ticket's cases" with scenarios {
+  with_tool(() => {
+    write_old_store()
+    expect output_of("s publish overnight") == "published overnight\n"
+
+    write_file("s/catalog", "garbage\n")
+    expect_to_need_recover("s list")
+    write_other_input("first")
+    expect_to_need_recover("s ingest other.grid")
+    expect output_of("s recover") == "recovered 3 published runs\n"
+    expect output_of("s list") == "overnight 2027-01-05T18:00:00.000Z\n{old_list}"
+
+    write_file("s/catalog", concat([
+      "a8f4da05014fc6e5\n",
+      `{"entries":[`,
+      `{"run":"first","issued":"2027-01-06T00:00:00.000Z","fingerprint":4659037772734081595}]}`,
+    ]))
+
+    write_other_input("corrected")
+    expect run_command("s ingest other.grid")
+      == refusal("run corrected is already published, from other input or with another --tile")
+    expect output_of("s recover") == "recovered 3 published runs\n"
+    expect output_of("s slice") == csv_header + "corrected,t,0,850,0,0,195.26274\n"
+  })
+}
+
+test "a store with no ledger answers as before, and any publish or recover protects it"
+    with scenarios {
+  with_tool(() => {
+    write_old_store()
+    write_other_input("first")
+    before = files_in("s")
+    expect output_of("s list") == old_list
+    expect output_of("s slice --run first") == csv_header + "first,t,0,850,0,0,12.078431\n"
+    expect run_command("s ingest other.grid").exit_code == 1
+    expect files_in("s") == before
+
+    (command, exit_code) = each(("s recover", 0), ("s publish first", 0), ("s publish typo", 1))
+    expect run_command(command).exit_code == exit_code
+    lose("s/catalog")
+    expect_to_need_recover("s ingest other.grid")
+    expect output_of("s recover") == "recovered 2 published runs\n"
+    expect output_of("s list") == old_list
+  })
+}
+
+test "a missing or older ledger is made up from the catalog" with scenarios {
+  with_tool(() => {
+    publish_sample(Sample {})
+    older = files_in("s")["ledger"]
+    publish_first_and_its_correction()
+    healthy = files_in("s")
+    if each(true, false) { remove_file("s/ledger") } else { write_file("s/ledger", older) }
+    expect run_command("s ingest other.grid --tile 2").exit_code == 1
+    _ = output_of(each("s recover", "s publish a"))
+    expect files_in("s") == healthy
+  })
+}
+
+// README.md gives this as the limit of the protection.
+test "a store with neither a catalog nor a ledger has nothing published" with scenarios {
+  with_tool(() => {
+    write_old_store()
+    remove_file("s/catalog")
+    expect output_of("s list") == ""
+    expect output_of("s recover") == "recovered 0 published runs\n"
+  })
+}

@@ -28,11 +28,19 @@ pub fn publish(store: Store, name: RunName) {
   }
 
   // It changes none of the run's files, and takes the lock that keeps an ingest from doing so.
-  claim never uses files except [files.read, Run.lock, Store.sync_run, Store.add_to_catalog]
+  claim never uses files except [
+    files.read,
+    Store.ensure_ledger,
+    Run.lock,
+    Store.sync_run,
+    Store.add_to_catalog,
+  ]
   claim before Run.read_manifest(checked) { Run.lock(checked) returned _ }
   claim if succeeds { Store.add_to_catalog returned _ }
 
   store.check_catalog()
+  store.ensure_ledger()
+
   run = store.run(name)
   _lock = run.lock() catch io.Error { reason: :missing, .. } { fail Problem.not_ingested(name) }
 

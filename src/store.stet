@@ -133,6 +133,13 @@ pub fn Store.check_catalog(self) {
   if io.exists(@folder) { _ = @read_catalog() }
 }
 
+// Gives a ledger to a store that has only a catalog, as earlier versions left theirs.
+pub fn Store.ensure_ledger(self) {
+  claim never uses files except [files.read, Store.recover]
+
+  if io.exists(@catalog_path()) and not io.exists(@ledger_path()) { _ = @recover() }
+}
+
 // Returns the runs that refuse other input. Readers don't see them all if the catalog is an older
 // copy, or a publish was killed.
 pub fn Store.read_published(self) -> Catalog {
