@@ -1006,3 +1006,93 @@ test "a store with neither a catalog nor a ledger has nothing published" with sc
     expect output_of("s recover") == "recovered 0 published runs\n"
   })
 }
+
+test "whatever fails, a store's first publish happens completely or not at all" with scenarios {
+  with_tool(() => {
+    _ = output_of(ingest_a)
+    check_all_or_nothing("s publish a", reads: reads)
+  })
+}
+
+test "whatever fails, an earlier version's store keeps its runs as it gains a ledger"
+    with scenarios {
+  with_tool(() => {
+    write_old_store()
+    check_all_or_nothing("s publish overnight", reads: ["s list", "s slice"])
+  })
+}
+
+test "an interrupted publish leaves its run unpublished, or protected and easy to finish"
+    with scenarios {
+  with_tool(() => {
+    if each(false, true) { publish_sample(Sample { run: "b", first_value: 100 }) }
+    _ = output_of(ingest_a)
+    write_file("other.grid", Sample { first_value: 200 }.file())
+    before = output_of("s list")
+    finish = each("s publish a", "s recover")
+    simulate(() => { _ = run_command("s publish a") })
+
+    listed = output_of("s list")
+    if run_command("s ingest other.grid --tile 2").exit_code == 0 {
+      _ = output_of("s recover")
+      expect listed == before and output_of("s list") == before
+      return
+    }
+
+    _ = output_of(finish)
+    power_loss()
+    expect output_of("s slice --lat 10 --lon 180") == csv_header + "a,t,0,850,10,-180,0\n"
+  })
+}
+
+type Loss = catalog_removed | catalog_damaged | catalog_outdated | ledger_removed | ledger_damaged
+
+// Publishes b and then a, and loses a file.
+fn publish_and_suffer(loss: Loss) {
+  publish_sample(Sample { run: "b", latitudes: [0], longitudes: [0], first_value: 100 })
+  older = files_in("s")["catalog"]
+  publish_sample(Sample { latitudes: [0], longitudes: [0] })
+  match loss {
+    :catalog_removed => remove_file("s/catalog")
+    :catalog_damaged => damage("s/catalog")
+    :catalog_outdated => write_file("s/catalog", older)
+    :ledger_removed => remove_file("s/ledger")
+    :ledger_damaged => damage("s/ledger")
+  }
+}
+
+test "whatever fails, a recover that's run again ends the same" with scenarios {
+  with_tool(() => {
+    publish_and_suffer(each(Loss.all))
+    simulate(() => { _ = run_command("s recover") })
+    expect output_of("s recover") == "recovered 2 published runs\n"
+    power_loss()
+    expect output_of("s list") == "b 2027-01-06T00:00:00.000Z\na 2027-01-06T00:00:00.000Z latest\n"
+    expect files_in("s")["ledger"] == files_in("s")["catalog"]
+  })
+}
+
+test "a recover and another command at once act as if one ran after the other" with scenarios {
+  set_time_limit(120s)
+  other = each("s recover", "s publish next", "s ingest other.grid --tile 2", "s list")
+  (first, second) = each(("s recover", other), (other, "s recover"))
+  with_tool(() => {
+    write_file("other.grid", Sample { first_value: 200 }.file())
+    write_file("next.grid", Sample { run: "next", latitudes: [0], longitudes: [0] }.file())
+    _ = output_of("s ingest next.grid")
+    publish_and_suffer(each(:catalog_removed, :catalog_outdated, :ledger_removed))
+    check_concurrent(first, second)
+  })
+}
+
+test "a store's first publish never looks like a lost catalog to another command" with scenarios {
+  set_time_limit(120s)
+  other = each("s list", "s recover", "s publish next", "s ingest next.grid")
+  (first, second) = each(("s publish a", other), (other, "s publish a"))
+  with_tool(() => {
+    write_file("next.grid", Sample { run: "next", latitudes: [0], longitudes: [0] }.file())
+    _ = output_of("s ingest next.grid")
+    _ = output_of(ingest_a)
+    check_concurrent(first, second)
+  })
+}

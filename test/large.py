@@ -73,6 +73,8 @@ assert CHUNKS // 2 <= kept == len(survivors) and written == CHUNKS - kept
 assert inodes(survivors) == survivors, "an intact chunk was written again"
 assert len(os.listdir(CHUNKS_FOLDER)) == CHUNKS
 run("publish", "big")
+os.remove("store/catalog")
+assert run("recover") == b"recovered 1 published runs\n"
 
 # From 170 east to 170 west, and from 60 north to 30 north.
 header, _, body = run("slice", "--lon", "170:-170", "--lat", "30:60", "--format", "grid").partition(b"\n")
