@@ -1,4 +1,4 @@
-// The list of published runs. Readers know of no others.
+// The list of published runs. A store keeps it twice, as its catalog and as its ledger.
 import json { Json }
 import ./grids { RunName }
 
@@ -45,6 +45,9 @@ pub fn Catalog.reconciled_with(self, catalog: Catalog) -> Catalog? {
   claim if catalog.entries.starts_with(@entries) { result == catalog }
 
   if catalog.entries.starts_with(@entries) { return catalog }
+  if @entries.starts_with(catalog.entries) { return self }
+
+  // Earlier versions had a lost catalog rebuilt by hand, so a backup may be in another order.
   if catalog.entries.all(entry => @entries.has(entry)) { self } else { none }
 }
 
@@ -75,4 +78,13 @@ test "the latest run is the one issued last, and then the one published last" {
   expect catalog.latest() == issued_at("b", 6)
   for entry in [issued_at("a", 6), issued_at("b", 12)] { catalog.add(entry) }
   expect catalog.latest() == issued_at("a", 6)
+}
+
+test "a catalog in another order gives way to the ledger, unless it has a run of its own" {
+  (a, b, c) = (issued_at("a", 0), issued_at("b", 0), issued_at("c", 0))
+  ledger = Catalog { entries: [a, b] }
+  expect ledger.reconciled_with(Catalog { entries: [b, a] }) == ledger
+  expect ledger.reconciled_with(Catalog { entries: [b] }) == ledger
+  expect ledger.reconciled_with(Catalog { entries: [a, c] }) is none
+  expect ledger.reconciled_with(Catalog { entries: [b, a, c] }) is none
 }
