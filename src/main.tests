@@ -865,7 +865,7 @@ test "with no intact catalog or ledger, recover refuses and names a way out" wit
     if each(true, false) { remove_file(each("s/catalog", "s/ledger")) }
     before = files_in("s")
     expect run_command("s recover") == refusal(
-      "no intact catalog or ledger: restore one, or remove both and publish each run again"
+      "no intact catalog or ledger: restore one, or remove both and republish the runs in order"
     )
     expect files_in("s") == before
     expect_to_need_recover("s list")

@@ -53,7 +53,7 @@ pub Problem is Shown {
       :records_disagree =>
         "the catalog and the ledger disagree: remove the one that's wrong, and run recover"
       :records_lost =>
-        "no intact catalog or ledger: restore one, or remove both and publish each run again"
+        "no intact catalog or ledger: restore one, or remove both and republish the runs in order"
     }
   }
 }
