@@ -1,19 +1,7 @@
 # Notes
 
 ## Open questions
-- **Should published runs stay protected if the catalog is lost?** Only the catalog says that a run
-  is published. While it's missing, `list` is empty and an ingest of other input overwrites a
-  published run with no warning, against rule 5. Rebuilding it in another order can make a faulty run
-  the latest in place of its correction. A record of the publish in each run's folder would prevent
-  both, but changes the store's format and makes a publish two writes.
-- **Which run is "the latest"?** Here it's the published run that was issued last, so that
-  publishing an old run late doesn't take forecasters back in time. Of two that were issued at the
-  same moment, it's the one that was published last. So a run that's published with a mistyped year,
-  such as 2072, stays the latest. A publish could refuse a date in the future.
-- **How do old runs leave the store?** The spec doesn't say, so no command removes one. A run whose
-  folder is removed by hand stays listed, and its slices fail.
-- **Should an ingest write over a chunk that the disk can't read?** Here it stops and names the file,
-  since the disk may be failing, and mends the chunk once that file is removed.
+None.
 
 ## Rules that must always hold
 1. I never see a run until it's published, and it's never published until every chunk is safely on
@@ -24,9 +12,20 @@
    across the date line.
 4. If my ingest is killed at any moment, running it again keeps the intact chunks, redoes the rest
    and gives the same result.
-5. A run that I've published never changes or disappears.
+5. A run that I've published never changes or disappears, and never takes other input, whatever
+   happens to the catalog.
+6. After `recover` I have exactly the runs that I published, with the same latest and the same
+   values.
+7. A lost catalog never passes for an empty store.
+
+README.md gives the limit of the last three, for a store that also has no intact ledger.
 
 ## Other rules
+- The latest is the published run that was issued last, and in a tie the one published last. No date
+  is refused for being in the future.
+- No command removes a run. One whose folder is removed by hand stays listed, and its slices fail.
+- An ingest stops at a chunk that the disk can't read, and names its file. It mends the chunk once
+  that file is removed. A recover does the same with a catalog or a ledger that the disk can't read.
 - Ingesting other input under the name of an unpublished run replaces that run. Once that has
   begun, the earlier input can't be published.
 - A published run refuses any input but its own, with the same `--tile`. Ingesting that again mends
@@ -46,4 +45,13 @@
   first longitude.
 - `--lon 180:-180` is the date line alone, since those are one meridian.
 - CSV prints `NaN` and `Infinity` as such, and -0 as 0. The grid format keeps every bit.
-- If the catalog is damaged, commands fail until it's removed. Publishing each run again rebuilds it.
+- A publish that's killed or fails may leave its run refusing other input before it's listed.
+  Publishing it again, or `recover`, finishes the job. A kill never leaves a store that needs
+  `recover`.
+- Any publish that succeeds also lists the runs that a killed publish or an older catalog left
+  hidden. They count as published before its own.
+- A published run with damaged chunks or a damaged manifest is recovered like any other.
+- While the ledger is damaged, `list` and `slice` work, and `ingest` and `publish` say to run
+  `recover`. A missing ledger stops nothing, and the next publish or recover writes it again.
+- A publish gives a store its missing ledger even if it then refuses its own run.
+- `recover` fails if the store's folder doesn't exist.

@@ -54,18 +54,42 @@ Coordinates have at most six decimal places, and needn't be evenly spaced or cov
 ## The store
 
     catalog              the published runs, each with the checksum of its manifest
+    ledger               the same list again, for when the catalog is lost
     runs/NAME/manifest   the run's axes, and the checksum of each chunk
     runs/NAME/chunks/N   256 by 256 points of one variable, hour and level (ingest --tile sets the size)
 
 Every file is written whole, synced and then renamed. An ingest works out each chunk's checksum from
 its input, writes the chunks that don't match, and saves the manifest last. A publish checks every
-chunk, syncs the run's files in case they were copied in by hand, and then replaces the catalog.
-Readers take no locks, and follow the checksums down from the catalog. Those are 64-bit xxHash, which
-finds accidents but not tampering.
+chunk, syncs the run's files in case they were copied in by hand, and then replaces the ledger and the
+catalog, in that order. Readers take no locks, and follow the checksums down from the catalog. Those
+are 64-bit xxHash, which finds accidents but not tampering.
 
 On a four-core machine, a 5 GB run (1,200 quarter-degree global fields) took 10 s and 41 MB of
 memory to ingest, and 1 s to publish. With the files cached, one point at every hour and level took
 0.13 s.
+
+## If the catalog is lost
+
+While the catalog is damaged, or is missing from a store that has a ledger, `list`, `slice`, `ingest`
+and `publish` fail and tell you to run this:
+
+    ./gridstore store recover                   # prints "recovered 1 published runs"
+
+It lists exactly the runs that were published, in their order, whatever is in `runs/`. Run it too
+after putting back an older catalog, which hides newer runs but doesn't open them to other input.
+It mends a lost ledger from the catalog in the same way. It's safe on a healthy store, beside other
+commands, and after a kill.
+
+**The limit: only the catalog and the ledger say what was published.** A store gets its ledger when
+a run is first published. One that an earlier version wrote gets it at the first `publish` or
+`recover` that finds its catalog intact, so run `recover` once after upgrading.
+
+| If | Then |
+|-|-|
+| both are missing | Nothing counts as published, and any run can be replaced. That's also how a store looks whose runs were only ingested. |
+| one is damaged, and the other is damaged or missing | `recover` refuses. Restore either from a backup and run it again. Or remove both, and publish the runs again in their first order. |
+| the only intact one is an older copy | Only its runs count as published. Publish the newer ones again, in their order. |
+| they disagree, as when one is another store's | `ingest`, `publish` and `recover` refuse. Remove the wrong one, and run `recover`. |
 
 ## What's proved, and what's tested
 
@@ -90,20 +114,29 @@ that it succeeds or never panics. [src/layouts.stet](src/layouts.stet) defines w
   takes a chunk's name for a leftover.
 - It saves the manifest only after each chunk was found intact or was saved, and the folders were
   synced. A manifest that's saved reads back the same.
-- If the catalog that it read has the run, it never removes the manifest, and it writes or removes no
-  other file unless its own manifest has the catalog's checksum.
+- If the catalog or the ledger that it read has the run, it never removes the manifest, and it writes
+  or removes no other file unless its own manifest has the checksum that's listed for the run.
 
 **Proved of a publish:**
 - A run is added to the catalog only after the chunk of every point in its grid has been read and
   has matched its checksum, and its files and folders have been synced.
-- The catalog that it saves has every entry of the one that it read, unchanged. If it succeeds, that
-  has the run too, and was synced.
-- A catalog that's damaged or can't be read never passes for an empty one. A missing one does, so
-  published runs are hidden and can be replaced until they're published again.
-- It saves no file but the catalog, and nothing but an ingest or a publish changes any file.
+- What it saves has every entry of the catalog and the ledger that it read, unchanged, and keeps the
+  ledger's order. If it succeeds, both files have the run too, and were synced, the ledger first.
+- It saves no file but those two.
+
+**Proved of a recover:**
+- It saves exactly the runs of the catalog and the ledger that it found intact, and keeps the order of
+  the ledger, or else of the catalog. If it found neither intact, it fails unless both were missing.
+- It saves no file but those two. If it succeeds, both were synced, unless there were no runs and no
+  ledger.
+
+**Proved of every command:**
+- Where it goes by the catalog, one that's damaged or can't be read never passes for an empty one.
+  Nor does a missing one, unless the ledger wasn't there either.
+- Nothing but an ingest, a publish or a recover changes any file.
 
 **Checked on every call:** a chunk's checksum, before it's saved and whenever it's read. So are the
-checksums of the manifest and the catalog, and that a manifest lists as many chunks as its grid has.
+checksums of the manifest, the catalog and the ledger, and that a manifest lists as many chunks as its grid has.
 The proofs rest on those checks, and take two files with one checksum to be the same.
 
 **Only tested:**
@@ -116,5 +149,9 @@ The proofs rest on those checks, and take two files with one checksum to be the 
 - That an interrupted ingest ends with the same files when it's run again, and that a published run
   survives. A simulation tries kills, power losses and a failing disk at their file operations, and
   test/large.py kills the real program.
+- That published runs keep their values and their order from one command to the next, whatever happens
+  to the catalog. Generated histories of losses, backups and recovers are compared with a model.
+- That a killed publish never leaves a store that needs `recover`, that a killed recover can be run
+  again, and that an earlier version's store gets its ledger.
 - That commands which run at once act as if they took turns. An ingest and a publish are proved to
-  take the run's lock, but not to keep it.
+  take the run's lock, but not to keep it. The lock on the catalog and the ledger is only tested.
