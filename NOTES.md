@@ -12,18 +12,20 @@ None.
    across the date line.
 4. If my ingest is killed at any moment, running it again keeps the intact chunks, redoes the rest
    and gives the same result.
-5. A run that I've published never changes or disappears, and never takes other input, whatever
-   happens to the catalog.
-6. After `recover` I have exactly the runs that I published, with the same latest and the same
-   values.
-7. A lost catalog never passes for an empty store.
+5. A run that I've published disappears only by my `remove` or `prune`, and comes back only by my
+   publishing it again, whatever happens to the catalog.
+6. A name that was ever published never takes other input, and never gives other values.
+7. After `recover` I have exactly the runs that I published and haven't removed since, with the same
+   latest and the same values.
+8. A lost catalog never passes for an empty store.
+9. A removal, even a killed one, never cuts a slice short or harms a run that stays.
 
-README.md gives the limit of the last three, for a store that also has no intact ledger.
+README.md gives the limit of rules 5 to 8, for a store that also has no intact ledger.
 
 ## Other rules
 - The latest is the published run that was issued last, and in a tie the one published last. No date
   is refused for being in the future.
-- No command removes a run. One whose folder is removed by hand stays listed, and its slices fail.
+- A run whose folder is deleted by hand stays listed until it's removed, and its slices fail.
 - An ingest stops at a chunk that the disk can't read, and names its file. It mends the chunk once
   that file is removed. A recover does the same with a catalog or a ledger that the disk can't read.
 - Ingesting other input under the name of an unpublished run replaces that run. Once that has
@@ -34,8 +36,8 @@ README.md gives the limit of the last three, for a store that also has no intact
   command follows a link out of the store. An ingest replaces whatever is in its run's folder, even
   if another run was moved there by hand.
 - A manifest that lists more or fewer chunks than its grid has counts as damaged.
-- Publishing a run again checks its chunks, and doesn't change which run is the latest.
-- An ingest or a publish waits for any other that's working on the same run.
+- Publishing a listed run again checks its chunks, and doesn't change which run is the latest.
+- An ingest, a publish or a removal waits for any other that's working on the same run.
 - The input has to be a regular file, since it's read twice, and mustn't change meanwhile.
 - A slice checks all of its chunks before it prints, so damage gives an error and no output. Damage
   that happens while it prints cuts the output short, with an error.
@@ -51,7 +53,20 @@ README.md gives the limit of the last three, for a store that also has no intact
 - Any publish that succeeds also lists the runs that a killed publish or an older catalog left
   hidden. They count as published before its own.
 - A published run with damaged chunks or a damaged manifest is recovered like any other.
-- While the ledger is damaged, `list` and `slice` work, and `ingest` and `publish` say to run
-  `recover`. A missing ledger stops nothing, and the next publish or recover writes it again.
+- While the ledger is damaged, `list` and `slice` work, and the other commands say to run
+  `recover`. A missing ledger stops nothing. The next publish, recover or removal of a once
+  published run writes it again.
 - A publish gives a store its missing ledger even if it then refuses its own run.
 - `recover` fails if the store's folder doesn't exist.
+- `list --all` counts a link in runs/, or a folder with a file or a link somewhere in it. It leaves
+  out empty folders, plain files in runs/ itself, and names that no run could have.
+- To `remove`, a name that was never published is unknown unless runs/ has a link of that name, or a
+  folder with something in it. So removing such a run twice exits with 1 the second time.
+- A prune also finishes any killed removal of a once published run, and prints it among its own. It
+  leaves that run alone if its input has been ingested since.
+- A removal that's killed or fails may leave a run listed and whole that the ledger has as removed.
+  The next publish, recover, remove or prune takes it off the list.
+- A prune takes up to 500 runs off the list at once, and then deletes their files in order. A slow
+  slice of one holds up the deletion of those after it.
+- A removal refuses a folder that another run was moved into by hand, while that run's own name is a
+  link to it. It refuses a second link to that folder too.
