@@ -26,12 +26,16 @@ data Options { store: cli.File, command: Command }
 type Command =
   | ingest(file: cli.File, IngestOptions)  // copy a run file in, or finish an interrupted ingest
   | publish(run: RunName)                  // check every chunk of a run, and show it to readers
-  | list                                   // list the published runs
+  | list(ListOptions)                      // list the published runs
   | slice(SliceOptions)                    // print part of a published run
   | recover                                // put a missing, damaged or outdated catalog right
 
 data IngestOptions {
   tile: chunks.Side = chunks.default_side,  // cut each field into chunks of N by N points
+}
+
+data ListOptions {
+  all: Bool,  // also list the unpublished runs that have files in the store
 }
 
 data SliceOptions {
@@ -46,6 +50,7 @@ data SliceOptions {
 
 Options is cli.Cli { store as "STORE", command as "COMMAND" }
 IngestOptions is cli.Cli { tile as "--tile N" }
+ListOptions is cli.Cli
 
 SliceOptions is cli.Cli {
   run as "--run NAME",
@@ -80,17 +85,21 @@ fn run(options: Options) {
       publish.publish(store, name)
       print("published {name}")
     }
-    :list => list_runs(store)
+    :list(asked) => list_runs(store, asked)
     :slice(asked) => output.print(slices.open(store, asked.query()), asked.format)
     :recover => print("recovered {store.recover().entries.size} published runs")
   }
 }
 
-fn list_runs(store: Store) {
+fn list_runs(store: Store, asked: ListOptions) {
   catalog = store.read_catalog()
   latest = catalog.latest()
   for entry in catalog.entries.sorted_by(entry => entry.issued) {
     print("{entry.run} {entry.issued}{if entry == latest { " latest" } else { "" }}")
+  }
+
+  if asked.all {
+    for name in store.unlisted_runs(catalog) { print("{name} unpublished") }
   }
 }
 

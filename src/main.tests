@@ -1096,3 +1096,21 @@ test "a store's first publish never looks like a lost catalog to another command
     check_concurrent(first, second)
   })
 }
+
+test "list --all adds the other runs that have files, in byte order" with scenarios {
+  with_tool(() => {
+    write_file("s/notes", "")
+    expect output_of("s list --all") == ""
+    publish_sample(Sample { run: "z" })
+    _ = output_of(ingest_a)
+    for path in ["a_1/chunks/0", "a9/chunks/0", "a10/manifest", "a-1/x", "Odd/manifest", "notes"] {
+      write_file("s/runs/{path}", "")
+    }
+
+    main_host().edit_disk((edit disk) => disk.folders["s/runs/empty/chunks"] = true)
+    listed = "z 2027-01-06T00:00:00.000Z latest\n"
+    expect output_of("s list") == listed
+    expect output_of("s list --all")
+      == listed + ["a", "a-1", "a10", "a9", "a_1"].map(name => "{name} unpublished\n").join("")
+  })
+}

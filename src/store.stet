@@ -271,6 +271,26 @@ fn save_record(path: Path, catalog: Catalog) {
   io.save(path, sealed.seal(json.encode(catalog)))
 }
 
+// Returns the runs that have files in the store but aren't in this catalog, in byte order.
+pub fn Store.unlisted_runs(self, catalog: Catalog) -> List<RunName> {
+  listed = Set.of(catalog.entries.map(entry => entry.run))
+  run_names_in(@runs_folder()).filter(name => not listed.has(name) and @run(name).has_files())
+}
+
+fn run_names_in(folder: Path) -> List<RunName> {
+  names = io.list_names(folder) catch io.Error { reason: :missing, .. } { return [] }
+  names.filter_map(name => RunName.of(name))
+}
+
+fn Run.has_files(self) -> Bool {
+  kind = io.stat_no_follow(@folder)?.kind
+  if kind != :folder { return kind == :link }
+  if io.exists(@manifest_path()) { return true }
+
+  found = io.walk(@folder, _ => true) catch io.Error { reason: :missing, .. } { return false }
+  found.any(entry => entry.stat.kind != :folder)
+}
+
 // Fails if the run's folder is a link, which could lead to another run's. The runtime already
 // refuses a link that leads out of the folder from inside it.
 pub fn Run.check_not_linked(self) {
