@@ -39,14 +39,16 @@ pub fn ingest(store: Store, input: RunFile, side: Side) -> Summary {
   run.check_not_linked()
   store.make_folders(run)
   _lock = run.lock()
-  published = store.read_published().find(run.name)
+  catalog = store.read_published()
+  published = catalog.reservation(run.name)
 
   // From here on, an earlier input with this name can't be published by mistake.
   if published is none { run.remove_manifest() }
 
-  // A published run only accepts the input that it came from, which mends any damage.
+  // A run that was ever published only accepts the input that it came from, which mends any damage.
   manifest = Manifest.of(input, side)
   if published is some(entry) and entry.fingerprint != manifest.fingerprint() {
+    if catalog.is_removed(run.name) { fail Problem.reserved(run.name) }
     fail Problem.already_published(run.name)
   }
 
@@ -159,7 +161,7 @@ spec fn is_done(run: Run, manifest: Manifest, number: Int) -> Bool {
 spec fn is_unpublished(store: Store, run: Run) -> Bool {
   run == store.run(run.name)
     and any Store.read_published(from) returned published {
-      from == store and published.find(run.name) is none
+      from == store and published.reservation(run.name) is none
     }
 }
 
@@ -168,7 +170,7 @@ spec fn may_write(store: Store, run: Run, manifest: Manifest) -> Bool {
   run == store.run(run.name)
     and any Store.read_published(from) returned published {
       from == store
-        and if published.find(run.name) is some(entry) {
+        and if published.reservation(run.name) is some(entry) {
           entry.fingerprint == manifest.fingerprint()
         }
     }

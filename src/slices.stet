@@ -101,6 +101,7 @@ pub fn open(store: Store, query: Query) -> Slice {
 
   catalog = store.read_catalog()
   entry = if query.run is some(name) {
+    if catalog.is_removed(name) { fail Problem.removed(name) }
     catalog.find(name) else fail Problem.not_published(name)
   } else {
     catalog.latest() else fail Problem.nothing_published

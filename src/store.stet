@@ -20,6 +20,8 @@ pub type Problem =
   | not_ingested(RunName)
   | unfinished(RunName)
   | already_published(RunName)
+  | reserved(RunName)
+  | removed(RunName)
   | linked_folder(RunName)
   | not_published(RunName)
   | nothing_published
@@ -39,6 +41,9 @@ pub Problem is Shown {
       :unfinished(run) => "run {run} is incomplete: ingest it again"
       :already_published(run) =>
         "run {run} is already published, from other input or with another --tile"
+      :reserved(run) =>
+        "run {run} was removed, but had been published from other input or with another --tile"
+      :removed(run) => "run {run} was removed"
       :linked_folder(run) => "run {run} can't be ingested, since its folder in the store is a link"
       :not_published(run) => "no published run is named {run}"
       :nothing_published => "no run has been published"
@@ -108,7 +113,7 @@ pub fn Store.read_catalog(self) -> Catalog {
   // missing from a store with a ledger.
   claim if succeeds {
     was_read(@catalog_path(), result)
-      or (result.entries.is_empty()
+      or (result.is_blank()
         and was_missing(@catalog_path())
         and io.exists(@ledger_path()) returned false)
   }
@@ -140,16 +145,16 @@ pub fn Store.ensure_ledger(self) {
   if io.exists(@catalog_path()) and not io.exists(@ledger_path()) { _ = @recover() }
 }
 
-// Returns the runs that refuse other input. Readers don't see them all if the catalog is an older
-// copy, or a publish was killed.
+// Returns what has been published and removed. Readers don't see it all if the catalog is an older
+// copy, or a command was killed.
 pub fn Store.read_published(self) -> Catalog {
-  // It has all the runs of both files, in the ledger's order, and no others.
+  // It has all the publishes and removals of both files, and no others.
   claim if succeeds {
     any Store.read_catalog(from) returned listed {
       from == self
         and ((was_missing(@ledger_path()) and result == listed)
           or any read_record(path) returned :intact(ledger) {
-            path == @ledger_path() and result.is_union_of(ledger, listed)
+            path == @ledger_path() and result.reconciles(ledger, listed)
           })
     }
   }
@@ -170,7 +175,14 @@ pub fn Store.add_to_catalog(self, entry: Entry) {
   claim before save_record(path, now) {
     (path == @catalog_path() or path == @ledger_path())
       and last Store.read_published(_) returned was
+      and now.removals == was.removals
       and (now.entries == was.entries or now.entries == was.entries + [entry])
+  }
+
+  // A name comes back only with the values that it had.
+  claim before Store.save_records(_, _) {
+    last Store.read_published(_) returned was
+      and if was.reservation(entry.run) is some(reserved) { reserved == entry }
   }
 
   // If it succeeds, the run is in both files, and that's durable.
@@ -184,21 +196,24 @@ pub fn Store.add_to_catalog(self, entry: Entry) {
   var catalog = @read_published()
 
   // A ledger with no catalog means that one was lost, so a kill mustn't leave that.
-  if catalog.entries.is_empty() { save_record(@catalog_path(), catalog) }
+  if catalog.is_blank() { save_record(@catalog_path(), catalog) }
+
+  if catalog.reservation(entry.run) is some(reserved) and reserved != entry {
+    fail Problem.damaged_manifest(entry.run)
+  }
 
   catalog.add(entry)
-  if catalog.find(entry.run) != entry { fail Problem.damaged_manifest(entry.run) }
   @save_records(catalog)
 }
 
 // Puts the catalog and the ledger right, each from the other, and returns what they then hold.
 pub fn Store.recover(self) -> Catalog {
-  // It takes its runs from those two files alone, and drops none that an intact one has.
+  // It takes its runs from those two files alone, and drops none that wasn't removed.
   claim before Store.save_records(target, now) { target == self and @has_recovered(now) }
   claim if succeeds {
     @has_recovered(result)
       and (Store.save_records(self, result) returned _
-        or (result.entries.is_empty() and was_missing(@ledger_path())))
+        or (result.is_blank() and was_missing(@ledger_path())))
   }
 
   claim never uses files except [files.read, io.lock, Store.save_records]
@@ -215,7 +230,7 @@ pub fn Store.recover(self) -> Catalog {
   }
 
   // A store gets no ledger until something is published.
-  if in_ledger is :missing and published.entries.is_empty() { return published }
+  if in_ledger is :missing and published.is_blank() { return published }
 
   @save_records(published)
   published
@@ -229,14 +244,14 @@ spec fn Store.has_recovered(self, runs: Catalog) -> Bool {
       catalog_path == @catalog_path()
         and if in_ledger is :intact(ledger) {
           if in_catalog is :intact(catalog) {
-            runs.is_union_of(ledger, catalog)
+            runs.reconciles(ledger, catalog)
           } else {
             runs == ledger
           }
         } else if in_catalog is :intact(catalog) {
           runs == catalog
         } else {
-          in_ledger is :missing and in_catalog is :missing and runs.entries.is_empty()
+          in_ledger is :missing and in_catalog is :missing and runs.is_blank()
         }
     }
   }
