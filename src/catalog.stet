@@ -56,6 +56,23 @@ pub fn Catalog.add(edit self, entry: Entry) {
   if @find(entry.run) is none { @entries.push(entry) }
 }
 
+// Takes these runs off the list, if they're on it.
+pub fn Catalog.remove(edit self, names: [RunName]) {
+  claim @is_without(names, old self)
+
+  // No name is freed for other values.
+  claim every entry in old @entries + old @removals { @entries.has(entry) or @removals.has(entry) }
+
+  @removals.append(@entries.filter(entry => names.has(entry.run)))
+  @entries.retain(entry => not names.has(entry.run))
+}
+
+// True if it's `was`, but for the removal of just these runs.
+pub spec fn Catalog.is_without(self, names: [RunName], was: Catalog) -> Bool {
+  @entries == was.entries.filter(entry => not names.has(entry.run))
+    and @removals == was.removals + was.entries.filter(entry => names.has(entry.run))
+}
+
 // True if it has the ledger's entries in their order, and then only what the catalog adds to them.
 pub spec fn Catalog.is_union_of(self, ledger: Catalog, catalog: Catalog) -> Bool {
   ledger.entries.size <= @entries.size

@@ -28,6 +28,7 @@ pub fn ingest(store: Store, input: RunFile, side: Side) -> Summary {
     Store.make_folders,
     Run.lock,
     Run.remove_manifest,
+    Run.remove_empty_folders,
     complete_run,
   ]
   claim before Store.read_published(_) { Run.lock(store.run(input.grid.run)) returned _ }
@@ -48,8 +49,9 @@ pub fn ingest(store: Store, input: RunFile, side: Side) -> Summary {
   // A run that was ever published only accepts the input that it came from, which mends any damage.
   manifest = Manifest.of(input, side)
   if published is some(entry) and entry.fingerprint != manifest.fingerprint() {
-    if catalog.is_removed(run.name) { fail Problem.reserved(run.name) }
-    fail Problem.already_published(run.name)
+    if not catalog.is_removed(run.name) { fail Problem.already_published(run.name) }
+    run.remove_empty_folders()
+    fail Problem.reserved(run.name)
   }
 
   complete_run(run, manifest, input)

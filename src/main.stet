@@ -9,16 +9,28 @@ import ./ingest
 import ./longitudes { Arc }
 import ./output
 import ./publish
+import ./removal
 import ./run_files
 import ./slices { Query }
 import ./store { Store }
 
 // A run is published in just one way, which begins by checking its chunks. A recover adds none.
-claim never uses store.save_record except [Store.add_to_catalog, Store.recover]
+claim never uses store.save_record except [
+  Store.add_to_catalog,
+  Store.remove_from_catalog,
+  Store.recover,
+]
+
 claim never uses Store.add_to_catalog except [publish.publish]
 
-// Only an ingest, a publish and a recover change the store.
-claim never uses files except [files.read, ingest.ingest, publish.publish, Store.recover]
+// Only an ingest, a publish, a removal and a recover change the store.
+claim never uses files except [
+  files.read,
+  ingest.ingest,
+  publish.publish,
+  removal.remove,
+  Store.recover,
+]
 
 // Keeps weather forecast runs in the folder STORE, and serves slices of them.
 data Options { store: cli.File, command: Command }
@@ -28,6 +40,7 @@ type Command =
   | publish(run: RunName)                  // check every chunk of a run, and show it to readers
   | list(ListOptions)                      // list the published runs
   | slice(SliceOptions)                    // print part of a published run
+  | remove(run: RunName)                   // remove a run, published or not, and delete its files
   | recover                                // put a missing, damaged or outdated catalog right
 
 data IngestOptions {
@@ -87,6 +100,10 @@ fn run(options: Options) {
     }
     :list(asked) => list_runs(store, asked)
     :slice(asked) => output.print(slices.open(store, asked.query()), asked.format)
+    :remove(name) => {
+      removal.remove(store, name)
+      print("removed {name}")
+    }
     :recover => print("recovered {store.recover().entries.size} published runs")
   }
 }

@@ -1,4 +1,5 @@
 // These tests run the real main on a simulated machine. The store is the folder s.
+import io
 import json
 import tasks
 import server/scenarios {
@@ -1112,5 +1113,88 @@ test "list --all adds the other runs that have files, in byte order" with scenar
     expect output_of("s list") == listed
     expect output_of("s list --all")
       == listed + ["a", "a-1", "a10", "a9", "a_1"].map(name => "{name} unpublished\n").join("")
+  })
+}
+
+fn has_folder(run: Str) -> Bool {
+  main_host().edit_disk((edit disk) => disk.is_folder("s/runs/{run}"))
+}
+
+fn delete_by_hand(run: Str) {
+  main_host().run_function(() => io.remove_tree("s/runs/{run}") catch _ {})
+  expect not has_folder(run)
+}
+
+test "a published run is removed for good, whatever state it's in" with scenarios {
+  with_tool(() => {
+    publish_sample(Sample { run: "b", first_value: 100 })
+    (files, listed, slice) = (files_in("s/runs"), output_of("s list"), output_of("s slice"))
+    publish_sample(Sample { issued: "2072-01-06T00:00:00Z" })
+    match each(0..3) {
+      0 => lose("s/runs/a/{each("manifest", "chunks/0")}")
+      1 => delete_by_hand("a")
+      else => {}
+    }
+
+    for _ in 0..2 {
+      expect output_of("s remove a") == "removed a\n"
+      power_loss()
+      expect not has_folder("a") and files_in("s/runs") == files
+      expect output_of("s list --all") == listed and output_of("s slice") == slice
+      expect run_command("s slice --run a") == refusal("run a was removed")
+      expect run_command("s publish a") == refusal("run a hasn't been ingested")
+      expect output_of("s recover") == "recovered 1 published runs\n"
+    }
+
+    _ = output_of("s remove b")
+    expect output_of("s list --all") == ""
+    expect run_command("s slice") == refusal("no run has been published")
+  })
+}
+
+test "a run that was never published can be removed from a full disk, and frees its name"
+    with scenarios {
+  with_tool(() => {
+    expect run_command("s remove a") == refusal("\"s/\": no such file or folder")
+    publish_sample(Sample { run: "b" })
+    before = files_in("s")
+    _ = output_of(ingest_a)
+    if each(true, false) { remove_file("s/runs/a/manifest") }
+    room = main_host().edit_disk((edit disk) => replace(edit disk.free_bytes, 0))
+    expect output_of("s remove a") == "removed a\n"
+    power_loss()
+    expect run_command("s remove a") == refusal("no run is named a")
+    expect not has_folder("a") and files_in("s") == before
+    expect run_command("s slice --run a") == refusal("no published run is named a")
+
+    main_host().edit_disk((edit disk) => disk.free_bytes = room)
+    publish_sample(Sample { first_value: 100 })
+  })
+}
+
+test "a removed run takes only its own input, and comes back as the one published last"
+    with scenarios {
+  with_tool(() => {
+    publish_first_and_its_correction()
+    slice = output_of("s slice --run first")
+    _ = output_of("s remove first")
+    expect run_command("s ingest {each("other.grid --tile 2", "first.grid --tile 1")}") == refusal(
+      "run first was removed, but had been published from other input or with another --tile"
+    )
+    expect not has_folder("first")
+
+    if each(true, false) {
+      _ = output_of("elsewhere ingest other.grid --tile 2")
+      for path, contents in files_in("elsewhere/runs") { write_file("s/runs/{path}", contents) }
+      expect run_command("s publish first")
+        == refusal("the manifest of run first is missing or damaged: ingest the run again")
+    }
+
+    expect output_of("s ingest first.grid --tile 2") == "ingested first: 4 chunks written, 0 kept\n"
+    expect output_of("s list --all")
+      == "corrected 2027-01-06T00:00:00.000Z latest\nfirst unpublished\n"
+    expect run_command("s slice --run first") == refusal("run first was removed")
+    _ = output_of("s publish first")
+    expect output_of("s slice") == slice
   })
 }

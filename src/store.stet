@@ -20,6 +20,7 @@ pub type Problem =
   | not_ingested(RunName)
   | unfinished(RunName)
   | already_published(RunName)
+  | unknown(RunName)
   | reserved(RunName)
   | removed(RunName)
   | linked_folder(RunName)
@@ -41,6 +42,7 @@ pub Problem is Shown {
       :unfinished(run) => "run {run} is incomplete: ingest it again"
       :already_published(run) =>
         "run {run} is already published, from other input or with another --tile"
+      :unknown(run) => "no run is named {run}"
       :reserved(run) =>
         "run {run} was removed, but had been published from other input or with another --tile"
       :removed(run) => "run {run} was removed"
@@ -168,6 +170,10 @@ pub fn Store.read_published(self) -> Catalog {
   }
 }
 
+// Waits until no other command is changing the catalog or the ledger. A command takes this after
+// its runs' locks, and never waits for another while it has it.
+pub fn Store.lock_records(self) -> io.Lock { io.lock("{@folder}/") }
+
 // This saves both files even if they already had the run, since the publish that added it may have
 // been killed before they were durable.
 pub fn Store.add_to_catalog(self, entry: Entry) {
@@ -192,7 +198,7 @@ pub fn Store.add_to_catalog(self, entry: Entry) {
 
   claim never uses files except [files.read, io.lock, save_record]
 
-  _lock = io.lock("{@folder}/")
+  _lock = @lock_records()
   var catalog = @read_published()
 
   // A ledger with no catalog means that one was lost, so a kill mustn't leave that.
@@ -203,6 +209,33 @@ pub fn Store.add_to_catalog(self, entry: Entry) {
   }
 
   catalog.add(entry)
+  @save_records(catalog)
+}
+
+// Takes these runs off the list for good, and then releases the lock. As with a publish, both files
+// are saved even if that has been done before.
+pub fn Store.remove_from_catalog(self, names: [RunName], take _records: io.Lock) {
+  // No other run is dropped or changed.
+  claim before Store.save_records(target, now) {
+    target == self and last Store.read_published(_) returned was and now.is_without(names, was)
+  }
+
+  // If it succeeds, the runs were never published, or else are durably out of both files.
+  claim if succeeds {
+    Store.save_records returned _
+      or (last Store.read_published(_) returned was
+        and every name in names { was.reservation(name) is none })
+  }
+
+  claim never uses files except [files.read, Store.save_records]
+
+  var catalog = @read_published()
+
+  // A run that was never published goes without a write, so that works on a full disk.
+  is_up_to_date = @read_catalog().removals == catalog.removals
+  if is_up_to_date and names.all(name => catalog.reservation(name) is none) { return }
+
+  catalog.remove(names)
   @save_records(catalog)
 }
 
@@ -218,7 +251,7 @@ pub fn Store.recover(self) -> Catalog {
 
   claim never uses files except [files.read, io.lock, Store.save_records]
 
-  _lock = io.lock("{@folder}/")
+  _lock = @lock_records()
   in_ledger = read_record(@ledger_path())
   in_catalog = read_record(@catalog_path())
   published = match (in_ledger, in_catalog) {
@@ -304,6 +337,24 @@ fn Run.has_files(self) -> Bool {
 
   found = io.walk(@folder, _ => true) catch io.Error { reason: :missing, .. } { return false }
   found.any(entry => entry.stat.kind != :folder)
+}
+
+// True if the run's folder is a link, or has anything in it. An ingest makes it before it has its
+// turn, so an empty one doesn't count.
+pub fn Run.is_begun(self) -> Bool {
+  kind = io.stat_no_follow(@folder)?.kind
+  kind == :link or (kind == :folder and not io.list_names(@folder).is_empty())
+}
+
+// Deletes the run's folder, and follows no link.
+pub fn Run.delete(self) { io.remove_tree(@folder) }
+
+// Removes the run's folders if nothing is in them.
+pub fn Run.remove_empty_folders(self) {
+  claim never uses files except [io.remove_folder_if_empty]
+
+  _ = io.remove_folder_if_empty(@chunks_folder())
+  _ = io.remove_folder_if_empty(@folder)
 }
 
 // Fails if the run's folder is a link, which could lead to another run's. The runtime already
