@@ -26,7 +26,7 @@ pub fn ingest(store: Store, input: RunFile, side: Side) -> Summary {
   claim never uses files except [
     files.read,
     Store.make_folders,
-    Run.lock,
+    Store.make_and_lock,
     Run.remove_manifest,
     Run.remove_empty_folders,
     complete_run,
@@ -38,8 +38,8 @@ pub fn ingest(store: Store, input: RunFile, side: Side) -> Summary {
   store.check_catalog()
   run = store.run(input.grid.run)
   run.check_not_linked()
+  _lock = store.make_and_lock(run)
   store.make_folders(run)
-  _lock = run.lock()
   catalog = store.read_published()
   published = catalog.reservation(run.name)
 

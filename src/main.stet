@@ -23,12 +23,13 @@ claim never uses store.save_record except [
 
 claim never uses Store.add_to_catalog except [publish.publish]
 
-// Only an ingest, a publish, a removal and a recover change the store.
+// Only an ingest, a publish, a removal and a recover change the store. A slice just takes a lock.
 claim never uses files except [
   files.read,
   ingest.ingest,
   publish.publish,
   removal.remove,
+  store.Run.hold,
   Store.recover,
 ]
 

@@ -1198,3 +1198,80 @@ test "a removed run takes only its own input, and comes back as the one publishe
     expect output_of("s slice") == slice
   })
 }
+
+// A run of one value, whose commands have few file operations to interrupt.
+fn tiny(run: Str, value: Int) -> Sample {
+  Sample { run, latitudes: [0], longitudes: [0], first_value: value }
+}
+
+test "a remove and another command at once act as if one ran after the other" with scenarios {
+  set_time_limit(120s)
+  other = each("s slice", "s slice --run a", "s remove a", "s publish a", ingest_a, "s publish b")
+  (first, second) = each(("s remove a", other), (other, "s remove a"))
+  with_tool(() => {
+    publish_sample(tiny("old", 100))
+    publish_sample(tiny("a", 0))
+    write_file("b.grid", tiny("b", 200).file())
+    _ = output_of("s ingest b.grid")
+    check_concurrent(first, second)
+  })
+}
+
+test "a remove takes turns with an ingest, even if the run has no folder yet" with scenarios {
+  set_time_limit(120s)
+  (first, second) = each(("s remove a", ingest_a), (ingest_a, "s remove a"))
+  with_tool(() => {
+    publish_sample(tiny("old", 100))
+    write_file("a.grid", tiny("a", 0).file())
+    match each(0..3) {
+      0 => {}
+      1 => _ = output_of(ingest_a)
+      else => {
+        publish_sample(tiny("a", 0))
+        delete_by_hand("a")
+      }
+    }
+
+    check_concurrent(first, second)
+  })
+}
+
+test "a remove waits for a slow slice, and holds up nothing else" with scenarios {
+  with_tool(() => {
+    publish_sample(Sample {})
+    whole = output_of("s slice")
+    expect main_host().edit_disk((edit disk) => disk.stall("s/runs/a/chunks/3"))
+    slice = start_command("s slice")
+    scenarios.wait(1s)
+    removal = start_command("s remove a")
+    scenarios.wait(1s)
+
+    expect run_command("s slice --run a") == refusal("run a was removed")
+    publish_sample(tiny("b", 100))
+    expect output_of("s list") == "b 2027-01-06T00:00:00.000Z latest\n"
+    expect removal.exit_code() is none and files_in("s/runs/a").size == 5
+
+    _ = main_host().edit_disk((edit disk) => disk.stall(none))
+    expect slice.wait_for_exit(1m) == 0 and slice.stdout() == whole
+    expect removal.wait_for_exit(1m) == 0 and not has_folder("a")
+  })
+}
+
+test "a slice is whole or finds no run, while that's removed and brought back" with scenarios {
+  with_tool(() => {
+    publish_sample(tiny("a", 0))
+    whole = run_command("s slice --run a")
+    jobs: List<List<Text>> = [
+      ["s slice --run a", "s slice --run a"],
+      ["s remove a", ingest_a, "s publish a", "s remove a"],
+      [ingest_a, "s publish a"],
+    ]
+
+    seen = simulate(only: [:slow], () => tasks.map(jobs, job => job.map(line => run_command(line))))
+    for slice in seen[0] + [run_command("s slice --run a")] {
+      expect slice == whole or slice == refusal("run a was removed")
+    }
+
+    expect [seen[1][0], seen[1][1], seen[1][3], seen[2][0]].all(ended => ended.exit_code == 0)
+  })
+}

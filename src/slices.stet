@@ -1,4 +1,5 @@
 // Reads the part of a published run that a query asks for.
+import io
 import xxh
 import ./axes { Coordinate, Latitude, Range }
 import ./chunks { Band, Manifest, Tiling, checksum }
@@ -26,6 +27,7 @@ pub data Field { number: Int, variable: VariableName, hour: Coordinate, level: C
 pub type Slice {
   pub readonly grid: Grid,
   run: Run,
+  hold: io.Lock?,  // Keeps a removal waiting. It's none if the run had lost all its chunks.
   manifest: Manifest,
   fields: List<Field>,
   rows: List<Int>,
@@ -99,19 +101,25 @@ pub fn open(store: Store, query: Query) -> Slice {
     }
   }
 
-  catalog = store.read_catalog()
-  entry = if query.run is some(name) {
-    if catalog.is_removed(name) { fail Problem.removed(name) }
-    catalog.find(name) else fail Problem.not_published(name)
-  } else {
-    catalog.latest() else fail Problem.nothing_published
-  }
+  loop {
+    catalog = store.read_catalog()
+    entry = if query.run is some(name) {
+      if catalog.is_removed(name) { fail Problem.removed(name) }
+      catalog.find(name) else fail Problem.not_published(name)
+    } else {
+      catalog.latest() else fail Problem.nothing_published
+    }
 
-  run = store.run(entry.run)
-  select(run, run.published_manifest(entry), query)
+    // A removal that came before the hold didn't wait for it, so the choice is made again.
+    run = store.run(entry.run)
+    hold = run.hold()
+    if store.read_catalog().removals == catalog.removals {
+      return select(run, hold, run.published_manifest(entry), query)
+    }
+  }
 }
 
-fn select(run: Run, take manifest: Manifest, query: Query) -> Slice {
+fn select(run: Run, take hold: io.Lock?, take manifest: Manifest, query: Query) -> Slice {
   claim succeeds == every name in query.variables { manifest.grid.variables.has(name) }
   claim if succeeds {
     result.run == run
@@ -153,7 +161,7 @@ fn select(run: Run, take manifest: Manifest, query: Query) -> Slice {
   }
 
   fields = fields_of(whole, variables, hours, levels, proof_only(grid))
-  Slice { grid, run, manifest, fields, rows, columns }
+  Slice { grid, run, hold, manifest, fields, rows, columns }
 }
 
 // Lists a field for every choice of one position from each list, in the order of `part`.
@@ -286,6 +294,9 @@ fn Slice.read_chunks(
 
   chunks.clear()
   for segment in segments {
-    chunks.push(@run.read_chunk(@manifest, tiling.number(band, segment.tile)))
+    // With no hold, a chunk that has been mended since could be deleted at any moment.
+    number = tiling.number(band, segment.tile)
+    if @hold is none { fail Problem.damaged_chunk(@run.name, number) }
+    chunks.push(@run.read_chunk(@manifest, number))
   }
 }

@@ -6,6 +6,7 @@
 //     runs/NAME/manifest   the run's Manifest, which is saved after all of its chunks
 import io
 import json
+import unix { FileInfo }
 import ./catalog { Catalog, Entry }
 import ./chunks { Manifest, checksum }
 import ./grids { RunName, VariableName }
@@ -73,6 +74,7 @@ fn Store.catalog_path(self) -> Path { "{@folder}/catalog" }
 fn Store.ledger_path(self) -> Path { "{@folder}/ledger" }
 fn Store.runs_folder(self) -> Path { "{@folder}/runs" }
 fn Run.lock_path(self) -> Path { "{@folder}/" }
+fn Run.hold_path(self) -> Path { "{@folder}/chunks/" }
 fn Run.chunks_folder(self) -> Path { "{@folder}/chunks" }
 fn Run.chunk_path(self, number: Int) -> Path { "{@folder}/chunks/{number}" }
 fn Run.manifest_path(self) -> Path { "{@folder}/manifest" }
@@ -339,15 +341,60 @@ fn Run.has_files(self) -> Bool {
   found.any(entry => entry.stat.kind != :folder)
 }
 
-// True if the run's folder is a link, or has anything in it. An ingest makes it before it has its
-// turn, so an empty one doesn't count.
-pub fn Run.is_begun(self) -> Bool {
-  kind = io.stat_no_follow(@folder)?.kind
-  kind == :link or (kind == :folder and not io.list_names(@folder).is_empty())
+fn Run.is_link(self) -> Bool { io.stat_no_follow(@folder)?.kind == :link }
+
+pub fn Run.has_folder(self) -> Bool { io.stat_no_follow(@folder)?.kind == :folder }
+
+// True if the run's folder is a link, or is locked and has anything in it. An ingest makes it
+// before it has its turn, so an empty one doesn't count.
+pub fn Run.is_begun(self, is_locked: Bool) -> Bool {
+  @is_link() or (is_locked and not io.list_names(@folder).is_empty())
 }
 
-// Deletes the run's folder, and follows no link.
-pub fn Run.delete(self) { io.remove_tree(@folder) }
+// Deletes the run's folder once no slice holds it, and follows no link. If there was no folder to
+// lock, then one that's there now is a later ingest's.
+pub fn Run.delete(self, is_locked: Bool) {
+  claim never uses files except [
+    files.read,
+    Run.wait_for_slices,
+    io.remove_tree,
+    io.remove,
+    io.sync_parent,
+  ]
+  claim before io.remove(path, _) { path == @folder }
+  claim before io.remove_tree(path, _) {
+    path == @folder and is_locked and Run.wait_for_slices(self) returned _
+  }
+
+  claim if succeeds and is_locked { io.remove_tree(@folder, durable: true) returned _ }
+
+  if is_locked {
+    _slices = @wait_for_slices()
+    io.remove_tree(@folder)
+  } else if io.stat_no_follow(@folder) is some(found) and found.kind != :folder {
+    io.remove(@folder)
+  } else {
+    // Whoever deleted it may not have made that durable.
+    io.sync_parent(@folder) catch io.Error { reason: :missing, .. } {}
+  }
+}
+
+// Keeps a removal from deleting the run's files. The lock is on the folder of chunks, since an
+// ingest and a publish lock the one above. It needs no write access. Returns none if the folder is
+// missing.
+pub fn Run.hold(self) -> io.Lock? {
+  claim never uses files except [io.lock]
+  claim before io.lock(path, _, is_shared) { path == @hold_path() and is_shared }
+
+  io.lock(@hold_path(), shared: true) catch io.Error { reason: :missing, .. } { none }
+}
+
+fn Run.wait_for_slices(self) -> io.Lock? {
+  claim never uses files except [files.read, io.lock]
+  claim before io.lock(path, _, is_shared) { path == @hold_path() and not is_shared }
+
+  io.lock(@hold_path()) catch io.Error { reason: :missing | :not_folder, .. } { none }
+}
 
 // Removes the run's folders if nothing is in them.
 pub fn Run.remove_empty_folders(self) {
@@ -360,7 +407,7 @@ pub fn Run.remove_empty_folders(self) {
 // Fails if the run's folder is a link, which could lead to another run's. The runtime already
 // refuses a link that leads out of the folder from inside it.
 pub fn Run.check_not_linked(self) {
-  if io.stat_no_follow(@folder)?.kind == :link { fail Problem.linked_folder(@name) }
+  if @is_link() { fail Problem.linked_folder(@name) }
 }
 
 // Each level has a call of its own, which makes its name durable even if a killed ingest made it.
@@ -383,10 +430,37 @@ spec fn is_made(folder: Path) -> Bool { io.make_folders(folder, durable: true) r
 
 // Waits until no other command is working on the run. A kill releases the lock.
 pub fn Run.lock(self) -> io.Lock {
-  claim never uses files except [io.lock]
+  claim never uses files except [files.read, io.lock]
   claim if succeeds { io.lock(@lock_path(), shared: false) returned _ }
 
-  io.lock(@lock_path())
+  // A removal may delete the folder during the wait, and an ingest may make another.
+  loop {
+    lock = io.lock(@lock_path())
+    locked = match FileInfo.stat_of(lock.file) {
+      :ok(details) => (details.device, details.inode)
+      :failed(reason) => fail io.error(@folder, reason)
+    }
+
+    if io.stat(@folder) is some(now) and (now.device, now.inode) == locked { return lock }
+  }
+}
+
+pub fn Run.lock_if_there(self) -> io.Lock? {
+  if not @has_folder() { return none }
+  @lock() catch io.Error { reason: :missing, .. } { none }
+}
+
+// Locks the run, and makes its folder if need be. Nothing goes in that until it's locked, since a
+// removal may be emptying it.
+pub fn Store.make_and_lock(self, run: Run) -> io.Lock {
+  claim never uses files except [io.make_folders, Run.lock]
+  claim if succeeds { Run.lock(run) returned _ }
+
+  io.make_folders(@folder)
+  loop {
+    io.make_folders(run.folder, durable: false)
+    return run.lock() catch io.Error { reason: :missing, .. } { continue }
+  }
 }
 
 // True if the chunk's file was read, and had the checksum that the manifest lists.
