@@ -21,6 +21,7 @@ pub fn remove(store: Store, name: RunName) {
 
 // Locks the runs, and then the catalog and the ledger.
 fn take_turn(store: Store, names: [RunName]) -> (Turns, io.Lock) {
+  store.check_not_shared(names)
   loop {
     // Every removal locks in the same order, so no two wait for each other.
     var turns: Turns = Map()

@@ -25,6 +25,7 @@ pub type Problem =
   | reserved(RunName)
   | removed(RunName)
   | linked_folder(RunName)
+  | shares_folder(RunName, RunName)
   | not_published(RunName)
   | nothing_published
   | no_such_variable(RunName, VariableName)
@@ -48,6 +49,8 @@ pub Problem is Shown {
         "run {run} was removed, but had been published from other input or with another --tile"
       :removed(run) => "run {run} was removed"
       :linked_folder(run) => "run {run} can't be ingested, since its folder in the store is a link"
+      :shares_folder(run, other) =>
+        "run {run} can't be removed, since run {other} is read through a link to its folder"
       :not_published(run) => "no published run is named {run}"
       :nothing_published => "no run has been published"
       :no_such_variable(run, name) => "run {run} has no variable {name}"
@@ -343,7 +346,39 @@ fn Run.has_files(self) -> Bool {
 
 fn Run.is_link(self) -> Bool { io.stat_no_follow(@folder)?.kind == :link }
 
-pub fn Run.has_folder(self) -> Bool { io.stat_no_follow(@folder)?.kind == :folder }
+// True if the run has a folder, or a link to one that has its manifest. No slice or publish can use
+// any other link.
+pub fn Run.has_folder(self) -> Bool {
+  if not @is_link() { return io.stat_no_follow(@folder)?.kind == :folder }
+
+  manifest = @read_manifest() catch e {
+    if e is io.Error(problem) and not is_dead_end(problem) { fail problem }
+    none
+  }
+
+  manifest is not none
+}
+
+// True of the ways that a link fails if it dangles, loops, leaves its folder or leads to a file.
+fn is_dead_end(problem: io.Error) -> Bool {
+  problem.reason is :missing | :invalid | :denied | :not_folder
+}
+
+// Fails if another run is read through a link that leads into one of these.
+pub fn Store.check_not_shared(self, names: [RunName]) {
+  for other in run_names_in(@runs_folder()).map(name => @run(name)) {
+    if not other.is_link() or not other.has_folder() { continue }
+
+    for name in names.filter(name => name != other.name) {
+      is_shared = io.is_within(other.folder, @run(name).folder) catch problem {
+        if not is_dead_end(problem) { fail problem }
+        false
+      }
+
+      if is_shared { fail Problem.shares_folder(name, other.name) }
+    }
+  }
+}
 
 // True if the run's folder is a link, or is locked and has anything in it. An ingest makes it
 // before it has its turn, so an empty one doesn't count.
@@ -393,7 +428,13 @@ fn Run.wait_for_slices(self) -> io.Lock? {
   claim never uses files except [files.read, io.lock]
   claim before io.lock(path, _, is_shared) { path == @hold_path() and not is_shared }
 
-  io.lock(@hold_path()) catch io.Error { reason: :missing | :not_folder, .. } { none }
+  {
+    // Such a link would have this wait for its own lock.
+    if io.is_same_file(@hold_path(), @folder) { none } else { io.lock(@hold_path()) }
+  } catch problem {
+    if not is_dead_end(problem) { fail problem }
+    none
+  }
 }
 
 // Removes the run's folders if nothing is in them.
