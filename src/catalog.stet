@@ -136,6 +136,16 @@ pub fn Catalog.reconciled_with(self, catalog: Catalog) -> Catalog? {
   if catalog.entries.all(entry => @entries.has(entry)) { self } else { none }
 }
 
+// Returns the runs as `list` shows them: by when they were issued, and then published.
+pub fn Catalog.in_order(self) -> List<Entry> {
+  claim is_permutation(result, @entries)
+  claim every j in 0..result.size {
+    every i in 0..j { result[i].issued <= result[j].issued }
+  }
+
+  @entries.sorted_by(entry => entry.issued)
+}
+
 // Returns the run that was issued last. In a tie, it's the one that was published last.
 pub fn Catalog.latest(self) -> Entry? {
   claim (result is none) == @entries.is_empty()

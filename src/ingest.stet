@@ -27,6 +27,7 @@ pub fn ingest(store: Store, input: RunFile, side: Side) -> Summary {
     files.read,
     Store.make_folders,
     Store.make_and_lock,
+    Store.unmark,
     Run.remove_manifest,
     Run.remove_empty_folders,
     complete_run,
@@ -54,6 +55,8 @@ pub fn ingest(store: Store, input: RunFile, side: Side) -> Summary {
     fail Problem.reserved(run.name)
   }
 
+  // A prune mustn't take these files for what a killed removal left.
+  store.unmark(run.name)
   complete_run(run, manifest, input)
 }
 

@@ -29,6 +29,7 @@ claim never uses files except [
   ingest.ingest,
   publish.publish,
   removal.remove,
+  removal.prune,
   store.Run.hold,
   Store.recover,
 ]
@@ -42,6 +43,7 @@ type Command =
   | list(ListOptions)                      // list the published runs
   | slice(SliceOptions)                    // print part of a published run
   | remove(run: RunName)                   // remove a run, published or not, and delete its files
+  | prune(PruneOptions)                    // remove all but the last published runs
   | recover                                // put a missing, damaged or outdated catalog right
 
 data IngestOptions {
@@ -50,6 +52,11 @@ data IngestOptions {
 
 data ListOptions {
   all: Bool,  // also list the unpublished runs that have files in the store
+}
+
+data PruneOptions {
+  keep: removal.Keep,  // how many published runs stay
+  dry_run: Bool,       // only say what would be removed
 }
 
 data SliceOptions {
@@ -65,6 +72,7 @@ data SliceOptions {
 Options is cli.Cli { store as "STORE", command as "COMMAND" }
 IngestOptions is cli.Cli { tile as "--tile N" }
 ListOptions is cli.Cli
+PruneOptions is cli.Cli { keep as "--keep N" }
 
 SliceOptions is cli.Cli {
   run as "--run NAME",
@@ -105,6 +113,7 @@ fn run(options: Options) {
       removal.remove(store, name)
       print("removed {name}")
     }
+    :prune(asked) => prune_runs(store, asked)
     :recover => print("recovered {store.recover().entries.size} published runs")
   }
 }
@@ -112,12 +121,23 @@ fn run(options: Options) {
 fn list_runs(store: Store, asked: ListOptions) {
   catalog = store.read_catalog()
   latest = catalog.latest()
-  for entry in catalog.entries.sorted_by(entry => entry.issued) {
+  for entry in catalog.in_order() {
     print("{entry.run} {entry.issued}{if entry == latest { " latest" } else { "" }}")
   }
 
   if asked.all {
     for name in store.unlisted_runs(catalog) { print("{name} unpublished") }
+  }
+}
+
+fn prune_runs(store: Store, asked: PruneOptions) {
+  claim never uses files except [files.read, removal.prune]
+  claim if asked.dry_run { removal.prune never called }
+
+  if asked.dry_run {
+    for name in removal.plan(store, asked.keep) { print("would remove {name}") }
+  } else {
+    removal.prune(store, asked.keep, name => print("removed {name}"))
   }
 }
 

@@ -1275,3 +1275,111 @@ test "a slice is whole or finds no run, while that's removed and brought back" w
     expect [seen[1][0], seen[1][1], seen[1][3], seen[2][0]].all(ended => ended.exit_code == 0)
   })
 }
+
+// As the program wrote it before it could remove a run.
+const catalog_of_four = concat([
+  "347e1a01af5baf99\n",
+  `{"entries":[`,
+  `{"run":"first","issued":"2027-01-06T00:00:00.000Z","fingerprint":4659037772734081595},`,
+  `{"run":"corrected","issued":"2027-01-06T00:00:00.000Z","fingerprint":81597973209016169},`,
+  `{"run":"overnight","issued":"2027-01-05T18:00:00.000Z","fingerprint":4488549481008011727},`,
+  `{"run":"typo","issued":"2072-01-06T06:00:00.000Z","fingerprint":1462413756930079958}]}`,
+])
+
+test "the cases of the ticket for remove and prune" with scenarios {
+  with_tool(() => {
+    write_old_store()
+    write_old_run("draft", "2027-01-05T06", "EEEE", "17614905367086330671", "8e7b82f5f376f3e3")
+    write_old_run("typo", "2072-01-06T06", "BBBB", "10109141728626873236", "144b899050763cd6")
+    write_file("s/catalog", catalog_of_four)
+    if each(true, false) { write_file("s/ledger", catalog_of_four) }
+
+    expect output_of("s remove typo") == "removed typo\n"
+    before = files_in("s")
+    expect output_of("s prune --keep 1 --dry-run") == "would remove overnight\nwould remove first\n"
+    expect files_in("s") == before
+    expect output_of("s prune --keep 1") == "removed overnight\nremoved first\n"
+    write_file("s/catalog", catalog_of_four)
+    expect output_of("s recover") == "recovered 1 published runs\n"
+    expect run_command("s slice --run overnight") == refusal("run overnight was removed")
+
+    axes = `"variables":["t"],"hours":[0],"levels":[850],"latitudes":[0],"longitudes":[0]}`
+    write_file("other.grid", `{"run":"typo","issued":"2027-01-06T06:00:00Z",` + axes + "\nBBBB")
+    expect run_command("s ingest other.grid") == refusal(
+      "run typo was removed, but had been published from other input or with another --tile"
+    )
+    expect not ["typo", "overnight", "first"].any(run => has_folder(run))
+    write_file("first.grid", `{"run":"first","issued":"2027-01-06T00:00:00Z",` + axes + "\nAAAA")
+    expect output_of("s ingest first.grid") == "ingested first: 1 chunks written, 0 kept\n"
+    expect output_of("s prune --keep 1") == ""
+    expect output_of("s list --all")
+      == "corrected 2027-01-06T00:00:00.000Z latest\ndraft unpublished\nfirst unpublished\n"
+  })
+}
+
+test "a catalog with no removals is saved as earlier versions saved it" with scenarios {
+  with_tool(() => {
+    write_file("s/ledger", catalog_of_four)
+    _ = output_of("s recover")
+    expect files_in("s")["catalog"] == catalog_of_four
+  })
+}
+
+test "a prune has to keep a run, and may have nothing to do" with scenarios {
+  with_tool(() => {
+    expect run_command("s prune --keep 1") == refusal("\"s\": no such file or folder")
+    publish_first_and_its_correction()
+    before = files_in("s")
+    for options in ["", "--dry-run", "--keep 0", "--keep -1", "--keep x", "--keep 1 --keep 2"] {
+      expect run_command("s prune {options}").exit_code == 2
+    }
+
+    for keep in [2, 3, Int.max_value()] { expect output_of("s prune --keep {keep}") == "" }
+    expect files_in("s") == before
+  })
+}
+
+test "a remove and a prune refuse whenever a publish does, and change nothing" with scenarios {
+  with_tool(() => {
+    publish_first_and_its_correction()
+    _ = output_of(ingest_a)
+    match each(0..3) {
+      0 => lose("s/catalog")
+      1 => damage("s/ledger")
+      else => write_file(each("s/catalog", "s/ledger"), catalog_of_four)
+    }
+
+    (before, refused) = (files_in("s"), run_command("s publish first"))
+    expect refused.exit_code == 1
+    for command in [
+      "remove first",
+      "remove a",
+      "remove x",
+      "prune --keep 1",
+      "prune --keep 9 --dry-run",
+    ] {
+      expect run_command("s {command}") == refused and files_in("s") == before
+    }
+  })
+}
+
+// The three tie, so their order is the one they're published in.
+fn publish_c_b_a() {
+  for value, run in ["c", "b", "a"] { publish_sample(tiny(run, value)) }
+}
+
+test "a prune finishes what a failed one left, unless that was ingested again" with scenarios {
+  with_tool(() => {
+    publish_c_b_a()
+    main_host().edit_disk((edit disk) => disk.denied = ["s/runs/c/chunks/0"])
+    expect run_command("s prune --keep 1").exit_code == 1
+    main_host().edit_disk((edit disk) => disk.denied = [])
+    expect output_of("s list --all")
+      == "a 2027-01-06T00:00:00.000Z latest\nb unpublished\nc unpublished\n"
+    expect output_of("s prune --keep 1 --dry-run") == "would remove c\nwould remove b\n"
+
+    expect output_of("s ingest b.grid --tile 2") == "ingested b: 0 chunks written, 1 kept\n"
+    expect output_of("s prune --keep 1") == "removed c\n"
+    expect not has_folder("c") and output_of("s publish b") == "published b\n"
+  })
+}

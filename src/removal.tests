@@ -78,3 +78,12 @@ test "a link that a slice is reading through stays until the slice is over" {
 
   expect io.list_names("s/runs") == ["moved"]
 }
+
+test "a prune goes on past a batch, in order" {
+  names: List<RunName> = ["e", "d", "c", "b", "a"]
+  for name in names { add_run(name) }
+  var removed = List<RunName>()
+  prune(Store("s"), 1, each(1..=5), name => removed.push(name))
+  expect removed == names[..4] and io.list_names("s/runs") == ["a"]
+  expect Store("s").marked_runs().is_empty()
+}

@@ -4,6 +4,7 @@
 //     ledger               the same, but saved first. It's what protects a published run
 //     runs/NAME/chunks/N   the values of chunk N
 //     runs/NAME/manifest   the run's Manifest, which is saved after all of its chunks
+//     removing/NAME        an empty file, which marks a run whose files a removal has yet to delete
 import io
 import json
 import unix { FileInfo }
@@ -76,6 +77,8 @@ pub fn Store.run(self, name: RunName) -> Run { Run { name, folder: "{@folder}/ru
 fn Store.catalog_path(self) -> Path { "{@folder}/catalog" }
 fn Store.ledger_path(self) -> Path { "{@folder}/ledger" }
 fn Store.runs_folder(self) -> Path { "{@folder}/runs" }
+fn Store.marks_folder(self) -> Path { "{@folder}/removing" }
+fn Store.mark_path(self, name: RunName) -> Path { "{@folder}/removing/{name}" }
 fn Run.lock_path(self) -> Path { "{@folder}/" }
 fn Run.hold_path(self) -> Path { "{@folder}/chunks/" }
 fn Run.chunks_folder(self) -> Path { "{@folder}/chunks" }
@@ -232,16 +235,37 @@ pub fn Store.remove_from_catalog(self, names: [RunName], take _records: io.Lock)
         and every name in names { was.reservation(name) is none })
   }
 
-  claim never uses files except [files.read, Store.save_records]
+  claim never uses files except [files.read, Store.mark, Store.save_records]
 
   var catalog = @read_published()
+  once_published = names.filter(name => catalog.reservation(name) is not none)
 
   // A run that was never published goes without a write, so that works on a full disk.
   is_up_to_date = @read_catalog().removals == catalog.removals
-  if is_up_to_date and names.all(name => catalog.reservation(name) is none) { return }
+  if is_up_to_date and once_published.is_empty() { return }
 
+  @mark(once_published)
   catalog.remove(names)
   @save_records(catalog)
+}
+
+// A mark tells the files that a killed removal left from those of a run that was ingested again. It
+// means nothing while its run is published.
+fn Store.mark(self, names: [RunName]) {
+  claim never uses files except [io.make_folders, io.open_to_write, io.sync]
+
+  io.make_folders(@marks_folder())
+  for name in names { _ = io.open_to_write(@mark_path(name), durable: false) }
+  io.sync(@marks_folder())
+}
+
+pub fn Store.marked_runs(self) -> List<RunName> { run_names_in(@marks_folder()) }
+
+pub fn Store.unmark(self, name: RunName) {
+  claim never uses files except [files.read, io.remove]
+  claim before io.remove(path, _) { path == @mark_path(name) }
+
+  if io.exists(@marks_folder()) { io.remove(@mark_path(name)) }
 }
 
 // Puts the catalog and the ledger right, each from the other, and returns what they then hold.
