@@ -694,15 +694,29 @@ type Event =
   | damage_catalog
   | restore_catalog(backup: u8)
   | recover
+  | remove(Name)
+  | prune(keeps_two: Bool)
+  | lose_ledger(LedgerLoss)
 
-type Events = List<Event> where it.size <= 16
+type LedgerLoss = removed | damaged | restored(backup: u8)
+type Events = List<Event> where it.size <= 24
+
+// A catalog's runs, and how many removals came before it.
+data Listing { runs: List<Input> = [], removals: Int = 0 }
 
 // What the operator knows of the store, from the ticket's words.
 data History {
   ingested: Map<Text, Input> = Map(),
   published: List<Input> = [],
-  listed: Int? = 0,                     // how many of those the catalog has, or none if it's lost
-  backups: List<(List<u8>, Int)> = [],  // each catalog so far, and how many runs it has
+  removed: List<Input> = [],                // each removal of a published run
+  listed: Listing? = Listing {},            // what the catalog has, or none if it's lost
+  backups: List<(List<u8>, Listing)> = [],  // each catalog so far
+}
+
+fn History.note_new_catalog(edit self) {
+  listing = Listing { runs: @published, removals: @removed.size }
+  @listed = listing
+  if read_file_bytes("s/catalog") is some(file) { @backups.push((file, listing)) }
 }
 
 fn expect_to_need_recover(arguments: Str) {
@@ -716,7 +730,7 @@ fn History.ingest(edit self, input: Input) {
   write_file("in.grid", input.sample().file())
   if @listed is none { return expect_to_need_recover("s ingest in.grid") }
 
-  is_refused = @published.any(other => other.run == input.run and other != input)
+  is_refused = (@published + @removed).any(other => other.run == input.run and other != input)
   expect run_command("s ingest in.grid").exit_code == if is_refused { 1 } else { 0 }
   if not is_refused { @ingested[input.run.name] = input }
 }
@@ -728,13 +742,62 @@ fn History.publish(edit self, run: Name) {
   expect run_command(command).exit_code == if @ingested.has(run.name) { 0 } else { 1 }
   input = @ingested.get(run.name) else return
   if not @published.has(input) { @published.push(input) }
-  @listed = @published.size
-  @backups.push((files_in("s")["catalog"], @published.size))
+  @note_new_catalog()
+}
+
+// Follows a remove or a prune that has succeeded.
+fn History.note_removals(edit self, runs: [Name]) {
+  has_saved =
+    @listed?.removals != @removed.size or (@published + @removed).any(input => runs.has(input.run))
+  for run in runs {
+    expect not has_folder(run.name)
+    _ = @ingested.swap_remove(run.name)
+    if @published.find_where(input => input.run == run) is some(at) {
+      @removed.push(@published.remove(at))
+    }
+  }
+
+  if has_saved { @note_new_catalog() }
+}
+
+fn History.remove(edit self, run: Name) {
+  command = "s remove {run.name}"
+  if @listed is none { return expect_to_need_recover(command) }
+
+  if @ingested.has(run.name) or @removed.any(input => input.run == run) {
+    expect output_of(command) == "removed {run.name}\n"
+    @note_removals([run])
+  } else {
+    expect run_command(command) == refusal("no run is named {run.name}")
+  }
+}
+
+fn History.prune(edit self, keep: Int) {
+  command = "s prune --keep {keep}"
+  if @listed is none { return expect_to_need_recover(command) }
+
+  var runs = @published.map(input => input.run).sorted_by(run => run.issued)
+  for _ in 0..keep { _ = runs.pop() }
+  expect output_of("{command} --dry-run") == runs.map(run => "would remove {run.name}\n").join("")
+  expect output_of(command) == runs.map(run => "removed {run.name}\n").join("")
+  @note_removals(runs)
+}
+
+// Only one of the two files is lost at a time.
+fn History.lose_ledger(edit self, loss: LedgerLoss) {
+  @recover()
+  match loss {
+    :removed => remove_file("s/ledger")
+    :damaged => damage("s/ledger")
+    :restored(backup) => write_file("s/ledger", @backups[Int(backup) % @backups.size].0)
+  }
+
+  @recover()
 }
 
 fn History.recover(edit self) {
   expect output_of("s recover") == "recovered {@published.size} published runs\n"
-  @listed = @published.size
+  @note_new_catalog()
 }
 
 fn History.play(edit self, event: Event) {
@@ -746,7 +809,10 @@ fn History.play(edit self, event: Event) {
       @publish(input.run)
     }
     :recover => @recover()
-    _ if @published.is_empty() => {}  // There's no catalog yet.
+    :remove(run) => @remove(run)
+    :prune(keeps_two) => @prune(if keeps_two { 2 } else { 1 })
+    _ if @backups.is_empty() => {}  // There's no catalog yet.
+    :lose_ledger(loss) => @lose_ledger(loss)
     :remove_catalog => {
       if files_in("s").has("catalog") { remove_file("s/catalog") }
       @listed = none
@@ -756,38 +822,59 @@ fn History.play(edit self, event: Event) {
       @listed = none
     }
     :restore_catalog(backup) => {
-      (file, count) = @backups[Int(backup) % @backups.size]
+      (file, listing) = @backups[Int(backup) % @backups.size]
       write_file("s/catalog", file)
-      @listed = count
+      @listed = listing
     }
   }
 }
 
 fn History.check_answers(self) {
-  count = @listed else {
+  listing = @listed else {
     for command in reads { expect_to_need_recover(command) }
     return
   }
 
-  in_order = @published[..count].sorted_by(input => input.run.issued)
+  in_order = listing.runs.sorted_by(input => input.run.issued)
   var lines = ""
   for input in in_order {
     is_latest = input == in_order.last()
     lines.add("{input.run.name} {input.run.issued}{if is_latest { " latest" } else { "" }}\n")
+
+    // An older catalog may list a run whose files are gone.
+    if not @ingested.has(input.run.name) {
+      expect run_command("s slice --run {input.run.name}") == refusal(
+        "the manifest of run {input.run.name} is missing or damaged: ingest the run again"
+      )
+      continue
+    }
+
     expect output_of("s slice --run {input.run.name}") == input.csv()
     if is_latest { expect output_of("s slice") == input.csv() }
   }
 
   expect output_of("s list") == lines
+  for name in @ingested.keys().sorted() {
+    if not in_order.any(input => input.run.name == name) { lines.add("{name} unpublished\n") }
+  }
+
+  expect output_of("s list --all") == lines
 }
 
 test "whatever happens to the catalog, published runs keep their values and their order" (
   events: Events,
+  starts_full: Bool,
 ) with scenarios {
   set_time_limit(120s)
   with_tool(() => {
     var history = History {}
     history.ingest(Input { run: :a, is_other: false })
+    if starts_full {
+      for run in Name.all {
+        history.play(:ingest_and_publish(Input { run, is_other: false }))
+      }
+    }
+
     for event in events {
       history.play(event)
       history.check_answers()
@@ -1381,5 +1468,63 @@ test "a prune finishes what a failed one left, unless that was ingested again" w
     expect output_of("s ingest b.grid --tile 2") == "ingested b: 0 chunks written, 1 kept\n"
     expect output_of("s prune --keep 1") == "removed c\n"
     expect not has_folder("c") and output_of("s publish b") == "published b\n"
+  })
+}
+
+test "an interrupted removal leaves each run whole or removed, and ends the same" with scenarios {
+  set_time_limit(120s)
+  command = each("remove b", "prune --keep 1")
+  with_tool(() => {
+    publish_c_b_a()
+    for path, contents in files_in("s") { write_file("calm/{path}", contents) }
+    _ = output_of("calm {command}")
+    if each(false, true) { remove_file("s/ledger") }
+    ended = simulate(() => run_command("s {command}"))
+    if ended.exit_code == 0 { power_loss() }
+
+    listed = output_of("s list").lines().map(line => "{line.cut(' ').0}")
+    for value, run in ["c", "b", "a"] {
+      expect run_command("s slice --run {run}")
+        == if listed.has(run) {
+          CommandResult { stdout: csv_header + "{run},t,0,850,0,0,{value}\n" }
+        } else {
+          refusal("run {run} was removed")
+        }
+
+      if ended.stdout.contains("removed {run}") {
+        expect not listed.has(run) and not has_folder(run)
+      }
+    }
+
+    _ = output_of("s {command}")
+    power_loss()
+    expect files_in("s") == files_in("calm") and not has_folder("b")
+  })
+}
+
+test "whatever fails, a run is brought back completely or not at all" with scenarios {
+  with_tool(() => {
+    publish_sample(tiny("a", 0))
+    _ = output_of("s remove a")
+    _ = output_of(ingest_a)
+    check_all_or_nothing("s publish a", reads: reads)
+  })
+}
+
+test "a prune and another command at once act as if one ran after the other" with scenarios {
+  set_time_limit(120s)
+  prune = "s prune --keep 1"
+  other = each(
+    prune,
+    "s remove a",
+    "s publish b",
+    "s ingest b.grid --tile 2",
+    "s slice --run b",
+    "s recover",
+  )
+  (first, second) = each((prune, other), (other, prune))
+  with_tool(() => {
+    publish_c_b_a()
+    check_concurrent(first, second)
   })
 }

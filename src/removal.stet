@@ -49,7 +49,7 @@ pub fn prune<E>(
       report(name)
     }
 
-    if planned.size <= batch_size { return }
+    if planned.size <= batch_size { return store.sync_marks() }
   }
 }
 

@@ -261,6 +261,9 @@ fn Store.mark(self, names: [RunName]) {
 
 pub fn Store.marked_runs(self) -> List<RunName> { run_names_in(@marks_folder()) }
 
+// A killed command may have cleared a mark that a power loss would bring back.
+pub fn Store.sync_marks(self) { io.sync(@marks_folder()) }
+
 pub fn Store.unmark(self, name: RunName) {
   claim never uses files except [files.read, io.remove]
   claim before io.remove(path, _) { path == @mark_path(name) }
