@@ -146,6 +146,21 @@ pub fn Catalog.in_order(self) -> List<Entry> {
   @entries.sorted_by(entry => entry.issued)
 }
 
+pub type Keep = Int where it >= 1
+
+// Returns all the runs but the last few, in order.
+pub fn Catalog.surplus(self, keep: Keep) -> List<Entry> {
+  claim @in_order().starts_with(result)
+
+  // Enough runs stay, and none of them was issued before one that goes.
+  claim @entries.size - result.size == min(keep, @entries.size)
+  claim every gone in result {
+    every other in @entries { result.has(other) or gone.issued <= other.issued }
+  }
+
+  copy @in_order().first_items(max(@entries.size - keep, 0))
+}
+
 // Returns the run that was issued last. In a tie, it's the one that was published last.
 pub fn Catalog.latest(self) -> Entry? {
   claim (result is none) == @entries.is_empty()

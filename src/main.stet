@@ -3,6 +3,7 @@
 import cli
 import io
 import ./axes { LatitudeRange, Range }
+import ./catalog { Keep }
 import ./chunks
 import ./grids { RunName, VariableName }
 import ./ingest
@@ -22,6 +23,10 @@ claim never uses store.save_record except [
 ]
 
 claim never uses Store.add_to_catalog except [publish.publish]
+
+// Only a remove or a prune takes a run off the list, or deletes its folder.
+claim never uses Store.remove_from_catalog except [removal.remove, removal.prune]
+claim never uses store.Run.delete except [removal.remove, removal.prune]
 
 // Only an ingest, a publish, a removal and a recover change the store. A slice just takes a lock.
 claim never uses files except [
@@ -55,8 +60,8 @@ data ListOptions {
 }
 
 data PruneOptions {
-  keep: removal.Keep,  // how many published runs stay
-  dry_run: Bool,       // only say what would be removed
+  keep: Keep,     // how many published runs stay
+  dry_run: Bool,  // only say what would be removed
 }
 
 data SliceOptions {

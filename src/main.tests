@@ -1207,9 +1207,8 @@ fn has_folder(run: Str) -> Bool {
   main_host().edit_disk((edit disk) => disk.is_folder("s/runs/{run}"))
 }
 
-fn delete_by_hand(run: Str) {
-  main_host().run_function(() => io.remove_tree("s/runs/{run}") catch _ {})
-  expect not has_folder(run)
+fn delete_by_hand(folder: Path) {
+  main_host().run_function(() => io.remove_tree(folder) catch _ { panic("it can be deleted") })
 }
 
 test "a published run is removed for good, whatever state it's in" with scenarios {
@@ -1219,7 +1218,7 @@ test "a published run is removed for good, whatever state it's in" with scenario
     publish_sample(Sample { issued: "2072-01-06T00:00:00Z" })
     match each(0..3) {
       0 => lose("s/runs/a/{each("manifest", "chunks/0")}")
-      1 => delete_by_hand("a")
+      1 => delete_by_hand("s/runs/a")
       else => {}
     }
 
@@ -1315,7 +1314,7 @@ test "a remove takes turns with an ingest, even if the run has no folder yet" wi
       1 => _ = output_of(ingest_a)
       else => {
         publish_sample(tiny("a", 0))
-        delete_by_hand("a")
+        delete_by_hand("s/runs/a")
       }
     }
 
@@ -1526,5 +1525,16 @@ test "a prune and another command at once act as if one ran after the other" wit
   with_tool(() => {
     publish_c_b_a()
     check_concurrent(first, second)
+  })
+}
+
+test "a slice of a run that has lost its folder of chunks names the chunk that it needs"
+    with scenarios {
+  with_tool(() => {
+    publish_sample(Sample {})
+    delete_by_hand("s/runs/a/chunks")
+    expect run_command("s slice --lat -10")
+      == refusal("chunk 2 of run a is missing or damaged: ingest the run again")
+    expect output_of("s slice --lat 5") == csv_header
   })
 }

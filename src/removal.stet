@@ -1,19 +1,30 @@
 // Takes runs out of a store. A run leaves the catalog and the ledger first, so that no new slice
 // begins. Its files go when the slices that had begun are over.
 import io
-import ./catalog { Catalog, Entry }
+import ./catalog { Catalog, Entry, Keep }
 import ./grids { RunName }
 import ./store { Problem, Run, Store }
 
 // Each run's lock is an open file, and many systems allow only 1,024 of those.
 const runs_at_once = 500
 
-pub type Keep = Int where it >= 1
-
 // The lock of each run that has a folder to lock.
 type Turns = Map<RunName, io.Lock>
 
 pub fn remove(store: Store, name: RunName) {
+  // It removes just this run, and deletes no file of it until it's off the list.
+  claim before Store.remove_from_catalog(target, names, _) { target == store and names == [name] }
+  claim before Run.delete(target, _) { target == store.run(name) and is_unlisted(store, target) }
+  claim if succeeds { Run.delete returned _ }
+  claim never uses files except [
+    files.read,
+    take_turn,
+    Store.remove_from_catalog,
+    Run.delete,
+    Run.remove_empty_folders,
+    Store.unmark,
+  ]
+
   run = store.run(name)
   (turns, records) = take_turn(store, [name])
   if store.read_published().reservation(name) is none and not run.is_begun(turns.has(name)) {
@@ -33,6 +44,21 @@ pub fn prune<E>(
   batch_size: Size = runs_at_once,
   report: fn(RunName) fails E,
 ) {
+  // It removes only what it has just planned to, and deletes no run that's still on the list.
+  claim before Store.remove_from_catalog(target, names, _) {
+    target == store and last plan(store, keep) returned doomed and doomed.starts_with(names)
+  }
+
+  claim before Run.delete(target, _) { is_unlisted(store, target) }
+  claim never uses files except [
+    files.read,
+    take_turn,
+    Store.remove_from_catalog,
+    Run.delete,
+    Store.unmark,
+    Store.sync_marks,
+  ]
+
   loop {
     batch = copy plan(store, keep).first_items(batch_size)
     var (turns, records) = take_turn(store, batch)
@@ -55,14 +81,26 @@ pub fn prune<E>(
 
 // Returns the runs that a prune has to remove or finish removing, in the order of `list`.
 pub fn plan(store: Store, keep: Keep) -> List<RunName> {
+  // It has every surplus run, and no other that's published.
+  claim if succeeds {
+    last Store.read_published(store) returned was
+      and (every entry in was.surplus(keep) { result.has(entry.run) })
+      and every name in result {
+        was.find(name) is none or was.surplus(keep).any(entry => entry.run == name)
+      }
+  }
+
   published = store.read_published()
-  surplus = copy published.in_order().first_items(max(published.entries.size - keep, 0))
-  doomed = unfinished(published, store.marked_runs()) + surplus
+  doomed = unfinished(published, store.marked_runs()) + published.surplus(keep)
   doomed.sorted_by(entry => entry.issued).map(entry => entry.run)
 }
 
 // Returns the marked runs that are removed, in the order of their last removals.
 fn unfinished(published: Catalog, marked: [RunName]) -> List<Entry> {
+  claim every entry in result {
+    published.removals.has(entry) and published.find(entry.run) is none
+  }
+
   var left = Set.of(marked), found = List<Entry>()
   for entry in reverse published.removals {
     if left.swap_remove(entry.run) and published.find(entry.run) is none { found.push(entry) }
@@ -73,6 +111,8 @@ fn unfinished(published: Catalog, marked: [RunName]) -> List<Entry> {
 
 // Locks the runs, and then the catalog and the ledger.
 fn take_turn(store: Store, names: [RunName]) -> (Turns, io.Lock) {
+  claim never uses files except [files.read, Run.lock, Store.lock_records]
+
   store.check_not_shared(names)
   loop {
     // Every removal locks in the same order, so no two wait for each other.
@@ -87,4 +127,11 @@ fn take_turn(store: Store, names: [RunName]) -> (Turns, io.Lock) {
       return (turns, records)
     }
   }
+}
+
+spec fn is_unlisted(store: Store, run: Run) -> Bool {
+  run == store.run(run.name)
+    and any Store.remove_from_catalog(from, names, _) returned _ {
+      from == store and names.has(run.name)
+    }
 }

@@ -27,7 +27,7 @@ pub data Field { number: Int, variable: VariableName, hour: Coordinate, level: C
 pub type Slice {
   pub readonly grid: Grid,
   run: Run,
-  hold: io.Lock?,  // Keeps a removal waiting. It's none if the run had lost all its chunks.
+  hold: io.File?,  // Keeps a removal waiting. It's none if the run had lost all its chunks.
   manifest: Manifest,
   fields: List<Field>,
   rows: List<Int>,
@@ -119,7 +119,7 @@ pub fn open(store: Store, query: Query) -> Slice {
   }
 }
 
-fn select(run: Run, take hold: io.Lock?, take manifest: Manifest, query: Query) -> Slice {
+fn select(run: Run, take hold: io.File?, take manifest: Manifest, query: Query) -> Slice {
   claim succeeds == every name in query.variables { manifest.grid.variables.has(name) }
   claim if succeeds {
     result.run == run

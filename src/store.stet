@@ -444,11 +444,13 @@ pub fn Run.delete(self, is_locked: Bool) {
 // Keeps a removal from deleting the run's files. The lock is on the folder of chunks, since an
 // ingest and a publish lock the one above. It needs no write access. Returns none if the folder is
 // missing.
-pub fn Run.hold(self) -> io.Lock? {
-  claim never uses files except [io.lock]
-  claim before io.lock(path, _, is_shared) { path == @hold_path() and is_shared }
+pub fn Run.hold(self) -> io.File? {
+  claim never uses files except [files.read, io.File.lock]
+  claim before io.File.lock(_, _, is_shared) { is_shared }
 
-  io.lock(@hold_path(), shared: true) catch io.Error { reason: :missing, .. } { none }
+  folder = io.open(@hold_path()) catch io.Error { reason: :missing, .. } { return none }
+  folder.lock(shared: true)
+  folder
 }
 
 fn Run.wait_for_slices(self) -> io.Lock? {

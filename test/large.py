@@ -95,3 +95,5 @@ with subprocess.Popen([PROGRAM, "store", "slice", "--format", "grid"], stdout=su
     while piece := reader.stdout.read(1 << 20):
         read_back.update(piece)
 assert reader.returncode == 0 and read_back.digest() == whole.digest()
+
+assert run("remove", "big") == b"removed big\n" and os.listdir("store/runs") == []

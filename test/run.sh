@@ -44,7 +44,7 @@ expect_exit 2 deep/store publish ../a
 expect_exit 1 deep/store ingest deep
 
 # Output that can't be written is a failure like any other.
-for command in 'ingest a.grid --tile 2' 'publish a' list slice recover; do
+for command in 'ingest a.grid --tile 2' 'publish a' list slice recover 'remove a'; do
   code=0
   "$PROGRAM" deep/store $command > /dev/full 2> err || code=$?
   [ "$code" = 1 ] || { echo "$command > /dev/full: exited with $code: $(cat err)"; exit 1; }

@@ -1,0 +1,111 @@
+#!/usr/bin/env python3
+"""Removes runs with the built program, beside real pipes, locks, links and kills."""
+import json
+import os
+import subprocess
+import time
+from concurrent.futures import ThreadPoolExecutor
+
+COMMAND = [os.environ["PROGRAM"], "store"]
+
+
+def attempt(*arguments):
+    return subprocess.run([*COMMAND, *arguments], capture_output=True, timeout=60)
+
+
+def run(*arguments):
+    ended = attempt(*arguments)
+    assert ended.returncode == 0, ended
+    return ended.stdout
+
+
+def start(*arguments):
+    return subprocess.Popen([*COMMAND, *arguments], stdout=subprocess.PIPE)
+
+
+def ingest(name):
+    """The run's CSV is much larger than a pipe holds."""
+    header = {
+        "run": name,
+        "issued": "2027-01-06T00:00:00Z",
+        "variables": ["t"],
+        "hours": list(range(8)),
+        "levels": [850],
+        "latitudes": list(range(30)),
+        "longitudes": list(range(360)),
+    }
+    if not os.path.exists(f"{name}.grid"):
+        with open(f"{name}.grid", "wb") as file:
+            file.write(json.dumps(header).encode() + b"\n" + b"AAAA" * 8 * 30 * 360)
+    run("ingest", f"{name}.grid")
+
+
+def publish(name):
+    ingest(name)
+    run("publish", name)
+
+
+# A slice that nobody is reading holds up a removal, which is killed and run again.
+for removal in [["remove", "a"], ["prune", "--keep", "1"]]:
+    publish("a")
+    whole = run("slice")
+    with start("slice") as reader:
+        first_line = reader.stdout.readline()
+        publish("b")
+        killed = start(*removal)
+        while run("list").startswith(b"a "):
+            assert killed.poll() is None
+            time.sleep(0.01)
+        assert b"removed" in attempt("slice", "--run", "a").stderr
+        publish("b")
+        assert killed.poll() is None
+        killed.kill()
+        assert killed.communicate()[0] == b""
+
+        again = start(*removal)
+        time.sleep(0.2)
+        assert again.poll() is None
+        assert first_line + reader.stdout.read() == whole
+    assert reader.returncode == 0
+    assert again.communicate()[0] == b"removed a\n" and os.listdir("store/runs") == ["b"]
+    run("remove", "b")
+
+
+# Slices race with commands that remove their run and bring it back.
+def read_often():
+    for _ in range(40):
+        ended = attempt("slice", "--run", "a")
+        answer = (ended.returncode, ended.stdout, ended.stderr)
+        assert answer in [(0, whole, b""), (1, b"", b"gridstore: run a was removed\n")], ended.stderr
+
+
+def churn():
+    for _ in range(15):
+        ingest("a")
+        attempt("publish", "a")  # The other thread may have removed it.
+        run("remove", "a")
+
+
+with ThreadPoolExecutor(4) as pool:
+    for job in [pool.submit(job) for job in [read_often, churn] * 2]:
+        job.result()
+assert os.listdir("store/runs") == []
+
+# Of a link, only the link goes.
+publish("b")
+kept = run("slice")
+os.makedirs("outside/chunks")
+for link, target in [
+    ("a", "b"),
+    ("a", "a"),
+    ("a", "nowhere"),
+    ("a", os.path.abspath("outside")),
+    ("a/chunks", "../b/chunks"),
+    ("a/chunks", os.path.abspath("outside")),
+]:
+    os.makedirs(os.path.dirname(f"store/runs/{link}"), exist_ok=True)
+    os.symlink(target, f"store/runs/{link}")
+    assert run("list", "--all").endswith(b"\na unpublished\n")
+    assert run("remove", "a") == b"removed a\n"
+    assert os.listdir("store/runs") == ["b"] and os.listdir("outside") == ["chunks"]
+    assert run("slice") == kept
