@@ -35,6 +35,28 @@ It exits with 2 for a wrong command line, and with 1 for any other failure.
 A range includes its ends, and one number stands for both. An axis with no option is taken whole.
 Only `--variable` can be repeated.
 
+## Removing runs
+
+    ./gridstore store list --all                # adds "RUN unpublished" for each other run with files
+    ./gridstore store prune --keep 8 --dry-run  # prints "would remove RUN", and changes nothing
+    ./gridstore store prune --keep 8            # removes all but the last 8 runs that list shows
+    ./gridstore store remove demo-2027010600    # removes one run, in whatever state it's in
+
+Both print `removed RUN` once the run's files are gone for good. A prune leaves unpublished runs
+alone. Of a link, only the link goes. If either command is killed, run it again.
+
+A run leaves the list first, and its files go when the slices that were reading it are over. So a
+slice whose output nobody reads keeps the removal waiting. Runs that aren't being removed can be
+ingested, published and sliced meanwhile.
+
+A name that was ever published goes on refusing other input. To bring its run back, ingest its own
+input with the same `--tile`, and publish it. Any other name is free once its run is removed.
+
+- **On a completely full disk,** remove a run that was never published first, such as the one whose
+  ingest failed. Removing any other needs room for a new catalog and ledger.
+- **Upgrade every copy of the program before the first removal.** Earlier versions' slices aren't
+  waited for, and those versions refuse a store from which a published run has been removed.
+
 ## Run files
 
 A run file is one line of JSON, and then a little-endian 32-bit float for every point. They're
@@ -53,43 +75,48 @@ Coordinates have at most six decimal places, and needn't be evenly spaced or cov
 
 ## The store
 
-    catalog              the published runs, each with the checksum of its manifest
+    catalog              the published runs and the removed ones, each with its manifest's checksum
     ledger               the same list again, for when the catalog is lost
     runs/NAME/manifest   the run's axes, and the checksum of each chunk
     runs/NAME/chunks/N   256 by 256 points of one variable, hour and level (ingest --tile sets the size)
+    removing/NAME        an empty file, while a removal has yet to delete the run's files
 
 Every file is written whole, synced and then renamed. An ingest works out each chunk's checksum from
 its input, writes the chunks that don't match, and saves the manifest last. A publish checks every
 chunk, syncs the run's files in case they were copied in by hand, and then replaces the ledger and the
-catalog, in that order. Readers take no locks, and follow the checksums down from the catalog. Those
-are 64-bit xxHash, which finds accidents but not tampering.
+catalog, in that order. A removal replaces them in the same way before it deletes anything. A slice
+takes a shared lock on its run's chunks/, which needs no write access and holds up only a removal.
+Readers follow the checksums down from the catalog. Those are 64-bit xxHash, which finds accidents
+but not tampering.
 
 On a four-core machine, a 5 GB run (1,200 quarter-degree global fields) took 10 s and 41 MB of
 memory to ingest, and 1 s to publish. With the files cached, one point at every hour and level took
-0.13 s.
+0.13 s. Removing a 2.8 GB run took 3 s.
 
 ## If the catalog is lost
 
-While the catalog is damaged, or is missing from a store that has a ledger, `list`, `slice`, `ingest`
-and `publish` fail and tell you to run this:
+While the catalog is damaged, or is missing from a store that has a ledger, every other command
+fails and tells you to run this:
 
     ./gridstore store recover                   # prints "recovered 1 published runs"
 
-It lists exactly the runs that were published, in their order, whatever is in `runs/`. Run it too
-after putting back an older catalog, which hides newer runs but doesn't open them to other input.
+It lists exactly the runs that were published and not removed, in their order, whatever is in `runs/`.
+Run it too after putting back an older catalog. That hides newer runs, and may list removed ones
+whose slices fail, but it opens no name to other input.
 It mends a lost ledger from the catalog in the same way. It's safe on a healthy store, beside other
 commands, and after a kill.
 
-**The limit: only the catalog and the ledger say what was published.** A store gets its ledger when
-a run is first published. One that an earlier version wrote gets it at the first `publish` or
-`recover` that finds its catalog intact, so run `recover` once after upgrading.
+**The limit: only the catalog and the ledger say what was published or removed.**
+A store gets its ledger when a run is first published. One that an earlier version wrote gets it at
+the first `publish`, `recover` or removal of a published run that finds its catalog intact, so run
+`recover` once after upgrading.
 
 | If | Then |
 |-|-|
-| both are missing | Nothing counts as published, and any run can be replaced. That's also how a store looks whose runs were only ingested. |
+| both are missing | Nothing counts as published, and any name takes other input, even a removed run's. That's also how a store looks whose runs were only ingested. |
 | one is damaged, and the other is damaged or missing | `recover` refuses. Restore either from a backup and run it again. Or remove both, and publish the runs again in their first order. |
-| the only intact one is an older copy | Only its runs count as published. Publish the newer ones again, in their order. |
-| they disagree, as when one is another store's | `ingest`, `publish` and `recover` refuse. Remove the wrong one, and run `recover`. |
+| the only intact one is an older copy | Whatever was published or removed since is forgotten: newer names take other input, and removed runs are listed without their files. Publish and remove those again, in their order. If both files are older copies, the newer one counts. |
+| they disagree, as when one is another store's | `ingest`, `publish`, `remove`, `prune` and `recover` refuse. Remove the wrong one, and run `recover`. |
 
 ## What's proved, and what's tested
 
@@ -114,18 +141,30 @@ that it succeeds or never panics. [src/layouts.stet](src/layouts.stet) defines w
   takes a chunk's name for a leftover.
 - It saves the manifest only after each chunk was found intact or was saved, and the folders were
   synced. A manifest that's saved reads back the same.
-- If the catalog or the ledger that it read has the run, it never removes the manifest, and it writes
-  or removes no other file unless its own manifest has the checksum that's listed for the run.
+- If the catalog or the ledger that it read has the run, even as removed, it never removes the
+  manifest. It then writes or removes no other file in the run's folder unless its own manifest has
+  the checksum that's recorded for the run.
 
 **Proved of a publish:**
 - A run is added to the catalog only after the chunk of every point in its grid has been read and
   has matched its checksum, and its files and folders have been synced.
-- What it saves has every entry of the catalog and the ledger that it read, unchanged, and keeps the
-  ledger's order. If it succeeds, both files have the run too, and were synced, the ledger first.
+- What it saves has every removal in the catalog and the ledger that it read. It has every run of
+  both, unchanged, but for those that the newer file has removed. If it succeeds, both files have
+  the run too, and were synced, the ledger first.
+- It keeps the order of the file with more removals, or else of the ledger.
+- A removed name comes back only with the checksum that's recorded for it.
 - It saves no file but those two.
 
+**Proved of a remove and a prune:**
+- A remove takes no run off the list but the one that's named, and a prune none but those in its plan.
+  The others keep their entries and their order, and each that goes is recorded as removed.
+- The published runs in a prune's plan are exactly all but the last N, by when they were issued.
+- A run's files are deleted only after the ledger and the catalog were saved and synced without it,
+  unless neither had its name. A dry run changes no file.
+
 **Proved of a recover:**
-- It saves exactly the runs of the catalog and the ledger that it found intact, and keeps the order of
+- It saves exactly the runs of the catalog and the ledger that it found intact, less those that the
+  newer has removed, and every removal. It keeps the order of the file with more removals, or else of
   the ledger, or else of the catalog. If it found neither intact, it fails unless both were missing.
 - It saves no file but those two. If it succeeds, both were synced, unless there were no runs and no
   ledger.
@@ -133,7 +172,7 @@ that it succeeds or never panics. [src/layouts.stet](src/layouts.stet) defines w
 **Proved of every command:**
 - Where it goes by the catalog, one that's damaged or can't be read never passes for an empty one.
   Nor does a missing one, unless the ledger wasn't there either.
-- Nothing but an ingest, a publish or a recover changes any file.
+- Nothing but an ingest, a publish, a remove, a prune or a recover changes any file.
 
 **Checked on every call:** a chunk's checksum, before it's saved and whenever it's read. So are the
 checksums of the manifest, the catalog and the ledger, and that a manifest lists as many chunks as its grid has.
@@ -141,7 +180,7 @@ The proofs rest on those checks, and take two files with one checksum to be the 
 
 **Only tested:**
 - Reading options and a run file's header, noticing that an input has changed, and ties for the
-  latest.
+  latest or in a prune.
 - Printing a slice, and finding any damage before it starts. Whole commands are compared with a plain
   model on generated grids, variables and boxes. Coordinates are tried to six decimal places.
 - That good input is accepted, that different runs and chunks have different paths, and that an
@@ -150,8 +189,12 @@ The proofs rest on those checks, and take two files with one checksum to be the 
   survives. A simulation tries kills, power losses and a failing disk at their file operations, and
   test/large.py kills the real program.
 - That published runs keep their values and their order from one command to the next, whatever happens
-  to the catalog. Generated histories of losses, backups and recovers are compared with a model.
+  to the catalog. Generated histories of removals, losses, backups and recovers are compared with a
+  model, and so is `list --all`.
 - That a killed publish never leaves a store that needs `recover`, that a killed recover can be run
   again, and that an earlier version's store gets its ledger.
-- That commands which run at once act as if they took turns. An ingest and a publish are proved to
-  take the run's lock, but not to keep it. The lock on the catalog and the ledger is only tested.
+- That a removal never cuts a slice short, follows no link and leaves no folder. That a killed one
+  leaves each run whole or removed, and ends with the same files when it's run again.
+- That commands which run at once act as if they took turns, a prune for each 500 runs.
+  An ingest and a publish are proved to take the run's lock, but not to keep it. The other locks
+  are only tested.
