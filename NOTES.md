@@ -67,6 +67,7 @@ README.md gives the limit of rules 5 to 8, for a store that also has no intact l
 - A removal that's killed or fails may leave a run listed and whole that the ledger has as removed.
   The next publish, recover, remove or prune that succeeds takes it off the list, unless that's a
   publish of the run itself. Such a publish brings back any removed run whose files are still whole.
+- Until `removed RUN` is printed, a power loss may put a run that had left the list back on it, whole.
 - A prune takes up to 500 runs off the list at once, and then deletes their files in order. A slow
   slice of one holds up the deletion of those after it, and any ingest or publish of them.
 - A removal refuses a folder that another run was moved into by hand, while that run's own name is a

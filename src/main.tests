@@ -1470,6 +1470,20 @@ test "a prune finishes what a failed one left, unless that was ingested again" w
   })
 }
 
+// Returns the listed runs, and the slices of c, b and a. A simulation may cut the power between two
+// commands, which can undo a removal that hadn't finished, so this looks again if the list changes.
+fn list_and_slices() -> (List<Text>, List<CommandResult>) {
+  for _ in 0..2 {
+    lines = output_of("s list")
+    slices = ["c", "b", "a"].map(run => run_command("s slice --run {run}"))
+    if output_of("s list") == lines {
+      return (lines.lines().map(line => "{line.cut(' ').0}"), slices)
+    }
+  }
+
+  panic("the list changes only once")
+}
+
 test "an interrupted removal leaves each run whole or removed, and ends the same" with scenarios {
   set_time_limit(120s)
   command = each("remove b", "prune --keep 1")
@@ -1481,9 +1495,9 @@ test "an interrupted removal leaves each run whole or removed, and ends the same
     ended = simulate(() => run_command("s {command}"))
     if ended.exit_code == 0 { power_loss() }
 
-    listed = output_of("s list").lines().map(line => "{line.cut(' ').0}")
+    (listed, slices) = list_and_slices()
     for value, run in ["c", "b", "a"] {
-      expect run_command("s slice --run {run}")
+      expect slices[value]
         == if listed.has(run) {
           CommandResult { stdout: csv_header + "{run},t,0,850,0,0,{value}\n" }
         } else {
