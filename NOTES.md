@@ -19,6 +19,8 @@ None.
    latest and the same values.
 8. A lost catalog never passes for an empty store.
 9. A removal, even a killed one, never cuts a slice short or harms a run that stays.
+10. A margin of 0 gives me exactly the slice that no margin does, which is my box as I wrote it.
+11. A point is printed with the same coordinates and the same value, whatever my margin.
 
 README.md gives the limit of rules 5 to 8, for a store that also has no intact ledger.
 
@@ -45,7 +47,11 @@ README.md gives the limit of rules 5 to 8, for a store that also has no intact l
 - A slice keeps the run's order on every axis but longitude, and names each longitude as the run
   does. A variable that's asked for twice comes once. With no `--lon` a slice starts at the run's
   first longitude.
-- `--lon 180:-180` is the date line alone, since those are one meridian.
+- `--lon 180:-180` is the date line alone, since those are one meridian. A margin widens it as it
+  does `--lon 180`.
+- If a margin makes WEST and EAST meet or pass each other around the globe, the slice has every
+  longitude once, starting at the moved WEST. That goes for a box that was already the whole globe
+  too, so `--lon -180:180 --margin 1` starts at 179.
 - CSV prints `NaN` and `Infinity` as such, and -0 as 0. The grid format keeps every bit.
 - A publish that's killed or fails may leave its run refusing other input before it's listed.
   Publishing it again, or `recover`, finishes the job. A kill never leaves a store that needs
