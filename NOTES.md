@@ -52,6 +52,7 @@ README.md gives the limit of rules 5 to 8, for a store that also has no intact l
 - If a margin makes WEST and EAST meet or pass each other around the globe, the slice has every
   longitude once, starting at the moved WEST. That goes for a box that was already the whole globe
   too, so `--lon -180:180 --margin 1` starts at 179.
+- A margin is read like a box's edge, so `.5`, `5e-1` and `0.5000000` are all 0.5. Neither is rounded.
 - CSV prints `NaN` and `Infinity` as such, and -0 as 0. The grid format keeps every bit.
 - A publish that's killed or fails may leave its run refusing other input before it's listed.
   Publishing it again, or `recover`, finishes the job. A kill never leaves a store that needs

@@ -30,10 +30,15 @@ It exits with 2 for a wrong command line, and with 1 for any other failure.
 | `--variable NAME` | that variable, and can be repeated |
 | `--hours FROM:TO`, `--levels FROM:TO`, `--lat SOUTH:NORTH` | all that's between the two, in either order |
 | `--lon WEST:EAST` | all that's passed going east from WEST to EAST. `170:-170` and `170:190` are the same box, and `-180:180` is the whole globe |
+| `--margin DEG` | a box that's wider by DEG degrees on each side. DEG is from 0 to 180, with at most six decimal places |
 | `--format grid` | a run file in place of CSV |
 
 A range includes its ends, and one number stands for both. An axis with no option is taken whole.
 Only `--variable` can be repeated.
+
+A margin moves the edges of `--lat` and `--lon`, and of no other option. On a quarter-degree run,
+`--lat 51.47 --lon -0.45 --margin 0.25` gives the four points around that place. A northern or southern
+edge stops at the pole. WEST and EAST move by degrees of longitude, the same at every latitude.
 
 ## Removing runs
 

@@ -4,6 +4,9 @@
 pub type Coordinate = Decimal(6)
 pub type Latitude = Coordinate where -90 <= it <= 90
 
+// The degrees that a box is widened by, on each side.
+pub type Margin = Coordinate where 0 <= it <= 180
+
 // Both ends are included. They may come in either order, as pressure levels often do.
 pub data Range { from: Coordinate, to: Coordinate }
 
@@ -29,6 +32,12 @@ pub fn written(coordinate: Coordinate) -> Text { coordinate.text().without_trail
 pub fn is_one_way(axis: [Coordinate]) -> Bool {
   (every i in 1..axis.size { axis[i - 1] < axis[i] })
     or (every i in 1..axis.size { axis[i - 1] > axis[i] })
+}
+
+// Moves the southern edge south and the northern edge north, as far as the poles.
+pub fn widened(range: LatitudeRange, margin: Margin) -> LatitudeRange {
+  (south, north) = (min(range.from, range.to), max(range.from, range.to))
+  Range { from: max(south - margin, -90), to: min(north + margin, 90) }
 }
 
 // Returns the positions whose coordinates are in the range, or all of them if there's no range.

@@ -1,5 +1,5 @@
 // Picks the columns of a box along the one axis that wraps around.
-import ./axes { Coordinate }
+import ./axes { Coordinate, Margin }
 
 // Degrees east. Two longitudes that differ by a whole turn, such as 190 and -170, are one meridian.
 pub type Longitude = Coordinate where -360 <= it <= 360
@@ -28,6 +28,14 @@ fn distance_east(from: Longitude, to: Longitude) -> Int { (to.units - from.units
 
 fn Arc.width(self) -> Int {
   if @east.units - @west.units >= turn { turn } else { distance_east(@west, @east) }
+}
+
+// Moves the west edge west and the east edge east. If they meet, that's the whole globe.
+pub fn widened(arc: Arc, margin: Margin) -> Arc {
+  // The west edge is named from -360 up to 0, so that an edge a turn east of it is a Longitude too.
+  west = (arc.west.units - margin.units).floor_mod(turn) - turn
+  width = min(arc.width() + 2 * margin.units, turn)
+  Arc { west: Coordinate.units(west), east: Coordinate.units(west + width) }
 }
 
 // Returns true if the longitudes run east from the first, and stop before they're back at it.

@@ -34,6 +34,30 @@ test "a box may meet both ends of a regional run, or miss it" {
   expect inside(pacific, "0:90") == ""
 }
 
+fn inside_margin(axis: [Longitude], arc: Str, margin: Margin) -> Text {
+  inside(axis, "{widened(Arc.read(arc) else panic("that's an arc"), margin)}")
+}
+
+test "a margin crosses the date line or Greenwich, even beyond -360 or 360" {
+  expect inside_margin(from_date_line, each("180", "-180", "180:-180"), 60) == "120 -180 -120"
+  greenwich = each("0", "360", "-360", "360:0", "360:-360")
+  expect inside_margin(from_greenwich, greenwich, 60) == "300 0 60"
+  expect inside_margin(from_greenwich, greenwich, 59.999999) == "0"
+}
+
+test "edges that meet or pass give each meridian once, starting at the moved west edge" {
+  expect inside_margin(from_greenwich, "0", 179.999999) == "240 300 0 60 120"
+  expect inside_margin(from_greenwich, "0", 180) == "180 240 300 0 60 120"
+  expect inside_margin(from_greenwich, "65:55", 4.999999) == "120 180 240 300 0"
+  expect inside_margin(from_greenwich, "65:55", each(5, 6)) == "60 120 180 240 300 0"
+  expect inside_margin(from_greenwich, each("0:360", "-360:360"), 60) == "300 0 60 120 180 240"
+}
+
+test "a margin may reach a regional run from outside it, at one end or both" {
+  expect inside_margin(pacific, "150", 10) == "160"
+  expect inside_margin(pacific, "-150:150", 10) == "-160 160"
+}
+
 test "an axis runs east for less than a turn" {
   expect runs_east(from_greenwich) and runs_east(from_date_line) and runs_east(pacific)
   expect not runs_east([-180, 0, 180])

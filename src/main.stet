@@ -2,7 +2,7 @@
 // failure.
 import cli
 import io
-import ./axes { LatitudeRange, Range }
+import ./axes { LatitudeRange, Margin, Range }
 import ./catalog { Keep }
 import ./chunks
 import ./grids { RunName, VariableName }
@@ -71,6 +71,7 @@ data SliceOptions {
   levels: Range?,                 // only these levels
   latitudes: LatitudeRange?,      // only these degrees north
   longitudes: Arc?,               // only these degrees east, such as 170:-170
+  margin: Margin = 0,             // widen --lat and --lon by this many degrees on each side
   format: output.Format = :csv,   // print text, or the format that ingest reads
 }
 
@@ -86,6 +87,7 @@ SliceOptions is cli.Cli {
   levels as "--levels FROM:TO",
   latitudes as "--lat SOUTH:NORTH",
   longitudes as "--lon WEST:EAST",
+  margin as "--margin DEG",
   format as "--format"
 }
 
@@ -95,8 +97,8 @@ fn SliceOptions.query(self) -> Query {
     variables: @variables,
     hours: @hours,
     levels: @levels,
-    latitudes: @latitudes,
-    longitudes: @longitudes,
+    latitudes: @latitudes.map(range => axes.widened(range, @margin)),
+    longitudes: @longitudes.map(arc => longitudes.widened(arc, @margin)),
   }
 }
 

@@ -204,6 +204,7 @@ test "any other option is refused if it's repeated" with scenarios {
       ("--hours", "0", "6"),
       ("--levels", "850", "500"),
       ("--run", "b", "a"),
+      ("--margin", "0", "1"),
     )
 
     expect run_command("s slice {option} {first} {option} {second}") == CommandResult {
@@ -341,14 +342,16 @@ type ColumnCount = Int where 1 <= it <= 6
 fn is_between(value: Int, a: Int, b: Int) -> Bool { a <= value <= b or b <= value <= a }
 
 // Walks east a degree at a time, and lists the columns that it passes.
-fn columns_passed(longitudes: [Int], west: Int, east: Int) -> List<Int> {
+fn columns_passed(longitudes: [Int], west: Int, east: Int, margin: Int = 0) -> List<Int> {
   var passed = List<Int>()
-  for degree in west..west + 360 {
+  for degree in west - margin..west - margin + 360 {
     for column, longitude in longitudes {
       if (longitude - degree) % 360 == 0 { passed.push(column) }
     }
 
-    if east - west < 360 and (east - degree) % 360 == 0 { break }
+    // The walk ends `margin` degrees after it has crossed the box.
+    behind = degree - margin
+    if east - west < 360 and behind >= west and (east - behind) % 360 == 0 { break }
   }
 
   passed
@@ -451,6 +454,107 @@ test "a slice in the grid format is a run file with the same points" with scenar
     _ = output_of("copy publish a")
     expect output_of("copy slice") == output_of("s slice {query}")
     expect output_of("copy list") == output_of("s list")
+  })
+}
+
+const uk_grid = concat([
+  `{"run":"uk","issued":"2027-01-06T00:00:00Z","variables":["t"],"hours":[0,1],"levels":[850],`,
+  `"latitudes":[90,89,51.75,51.5,51.25,51],"longitudes":[-0.75,-0.5,-0.25,0,0.25]}`,
+  "\n",
+  "AAAAAABAAACAAADAAAEAAAFAAAGAAAHAAAIAAAJAAAKAAALAAAMAAANAAAOAAAPAAAQAAARAAASAAATA",
+  "AAUAAAVAAAWAAAXAAAYAAAZAAAABAABBAACBAADBAAEBAAFBAAGBAAHBAAIBAAJBAAKBAALBAAMBAANB",
+  "AAOBAAPBAAQBAARBAASBAATBAAUBAAVBAAWBAAXBAAYBAAZBAAACAABCAACCAADCAAECAAFCAAGCAAHC",
+])
+
+test "the cases of the ticket for a margin" with scenarios {
+  with_tool(() => {
+    write_file("uk.grid", uk_grid)
+    expect output_of("s ingest uk.grid --tile 2") == "ingested uk: 18 chunks written, 0 kept\n"
+    expect output_of("s publish uk") == "published uk\n"
+    expect output_of("s slice --hours 0 --lat 51.47 --lon -0.45 --margin 0.25")
+      == csv_header
+        + "uk,t,0,850,51.5,-0.5,13.078431\nuk,t,0,850,51.5,-0.25,13.140931\n"
+        + "uk,t,0,850,51.25,-0.5,13.390931\nuk,t,0,850,51.25,-0.25,13.453431\n"
+    expect output_of("s slice --run uk --hours 1 --lat 51.4:51.1 --lon -0.4:-0.1 --margin 0.1")
+      == csv_header
+        + "uk,t,1,850,51.5,-0.5,53.313725\nuk,t,1,850,51.5,-0.25,53.563725\n"
+        + "uk,t,1,850,51.5,0,53.813725\nuk,t,1,850,51.25,-0.5,54.563725\n"
+        + "uk,t,1,850,51.25,-0.25,193.2549\nuk,t,1,850,51.25,0,194.2549\n"
+        + "uk,t,1,850,51,-0.5,197.2549\nuk,t,1,850,51,-0.25,198.2549\n"
+        + "uk,t,1,850,51,0,199.2549\n"
+    expect output_of("s slice --hours 1 --lat 51.4:51.1 --lon -0.4:-0.1 --margin 0.099999")
+      == csv_header + "uk,t,1,850,51.25,-0.25,193.2549\n"
+    expect output_of("s slice --hours 0 --lat 89.5 --margin 2")
+      == csv_header
+        + "uk,t,0,850,90,-0.75,12.078431\nuk,t,0,850,90,-0.5,12.140931\n"
+        + "uk,t,0,850,90,-0.25,12.203431\nuk,t,0,850,90,0,12.265931\n"
+        + "uk,t,0,850,90,0.25,12.328431\nuk,t,0,850,89,-0.75,12.390931\n"
+        + "uk,t,0,850,89,-0.5,12.453431\nuk,t,0,850,89,-0.25,12.515931\n"
+        + "uk,t,0,850,89,0,12.578431\nuk,t,0,850,89,0.25,12.640931\n"
+    expect output_of("s slice --lat 51.47 --lon -0.45 --margin 0.04") == csv_header
+    expect run_command("s slice --lat 51.47 --margin -0.25") == CommandResult {
+      exit_code: 2,
+      stderr: "gridstore: --margin must be 0 to 180 (see --help)\n",
+    }
+  })
+}
+
+test "a margin is one number from 0 to 180, with at most six decimal places" with scenarios {
+  with_tool(() => {
+    publish_sample(Sample {})
+    margin = each("-0.000001", "180.000001", "0.0000001", "1:2", "wide", "NaN", "")
+    ended = run_command("s slice --margin {margin}")
+    expect ended.exit_code == 2 and ended.stdout == "" and ended.stderr.contains("--margin")
+  })
+}
+
+test "a margin leaves alone hours, levels and an axis with no option" with scenarios {
+  with_tool(() => {
+    publish_sample(Sample { variables: ["t", "wind"], hours: [0, 6], levels: [850, 800] })
+    query = "s slice --variable t --hours 0 --levels 850 --format {each("csv", "grid")}"
+    expect bytes_of("{query} --margin 180") == bytes_of(query)
+    expect bytes_of("{query} --lat 10 --margin 120") == bytes_of(query)
+    expect bytes_of("{query} --lon 55 --margin 5") == bytes_of("{query} --lon 60")
+  })
+}
+
+type LatitudeStep = Int where -3 <= it <= 3
+type MarginStep = Int where 0 <= it <= 6
+
+test "a slice with a margin matches a plain model, in both formats" (
+  shape: Shape,
+  tile: Few,
+  ends: [LatitudeStep; 2],
+  west: Step,
+  east: Step,
+  steps: MarginStep,
+) with scenarios {
+  latitudes = List.filled_by(7, i => if shape.is_north_first { 90 - i * 30 } else { i * 30 - 90 })
+  sample = Sample { latitudes, longitudes: shape.sample().longitudes }
+  (from, to, margin) = (ends[0] * 30, ends[1] * 30, steps * 30)
+  var expected: Text = csv_header
+  for row, latitude in latitudes {
+    distance_to_edge = min((latitude - from).abs(), (latitude - to).abs())
+    if is_between(latitude, from, to) or distance_to_edge <= margin {
+      for column in columns_passed(sample.longitudes, west * 30, east * 30, margin) {
+        point = "{latitude},{sample.longitudes[column]}"
+        expected.add("a,t,0,850,{point},{row * shape.columns + column}\n")
+      }
+    }
+  }
+
+  with_tool(() => {
+    publish_sample(sample, tile)
+    query = "s slice --lat {from}:{to} --lon {west * 30}:{east * 30} --margin {margin}"
+    expect output_of(query) == expected
+
+    // An ingest takes only a run file that has points.
+    if expected != csv_header {
+      write_file("part.grid", bytes_of("{query} --format grid"))
+      _ = output_of("copy ingest part.grid")
+      _ = output_of("copy publish a")
+      expect output_of("copy slice") == expected
+    }
   })
 }
 

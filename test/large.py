@@ -81,6 +81,11 @@ header, _, body = run("slice", "--lon", "170:-170", "--lat", "30:60", "--format"
 assert json.loads(header)["longitudes"] == HEADER["longitudes"][680:761]
 assert body == b"".join(values(field, row, 680, 81) for field in range(FIELDS) for row in range(120, 241))
 
+# A margin that crosses Greenwich, where the run's rows begin, and stops at the pole.
+header, _, body = run("slice", "--lat", "89.5", "--lon", "-0.45", "--margin", "1", "--format", "grid").partition(b"\n")
+assert json.loads(header)["longitudes"] == [358.75, 359, 359.25, 359.5, 359.75, 0, 0.25, 0.5]
+assert body == b"".join(values(field, row, 1435, 5) + values(field, row, 0, 3) for field in range(FIELDS) for row in range(7))
+
 # One field as text, around the globe from the date line.
 lines = run("slice", "--hours", "0", "--levels", "850", "--lon", "-180:180").splitlines()[1:]
 printed = array.array("f", (float(line.rpartition(b",")[2]) for line in lines))
