@@ -139,6 +139,12 @@ that it succeeds or never panics. [src/layouts.stet](src/layouts.stet) defines w
   point, unless a damaged chunk has the right checksum by chance. The proof stops there, so printing
   is only tested.
 
+**Proved of a margin:**
+- Any box can be widened by any margin. It keeps its own latitudes and longitudes, and gains exactly
+  those within the margin of an edge. Its longitudes start at the moved WEST.
+- A larger margin never loses a point. A margin of 0 selects the same points, in the same order.
+- The proofs of a slice start from the widened box. Passing that box to the slice is only tested.
+
 **Proved of an ingest:**
 - Its manifest lists the checksum of every chunk of the input's grid, provided that the input doesn't
   change meanwhile. Each point's value is in its chunk, and no two chunks have the same number.
@@ -187,7 +193,7 @@ The proofs rest on those checks, and take two files with one checksum to be the 
 - Reading options and a run file's header, noticing that an input has changed, and ties for the
   latest or in a prune.
 - Printing a slice, and finding any damage before it starts. Whole commands are compared with a plain
-  model on generated grids, variables and boxes. Coordinates are tried to six decimal places.
+  model on generated grids, variables, boxes and margins. Coordinates are tried to six decimal places.
 - That good input is accepted, that different runs and chunks have different paths, and that an
   ingest doesn't follow a link into another run's folder.
 - That an interrupted ingest ends with the same files when it's run again, and that a published run

@@ -36,6 +36,16 @@ pub fn is_one_way(axis: [Coordinate]) -> Bool {
 
 // Moves the southern edge south and the northern edge north, as far as the poles.
 pub fn widened(range: LatitudeRange, margin: Margin) -> LatitudeRange {
+  claim never panics
+
+  // It adds just the latitudes that are within the margin of an edge.
+  claim every latitude: Latitude {
+    is_wanted(latitude, result)
+      == (is_wanted(latitude, range)
+        or -margin <= latitude - range.from <= margin
+        or -margin <= latitude - range.to <= margin)
+  }
+
   (south, north) = (min(range.from, range.to), max(range.from, range.to))
   Range { from: max(south - margin, -90), to: min(north + margin, 90) }
 }
@@ -59,4 +69,12 @@ pub fn select(axis: [Coordinate], range: Range?) -> List<Int> {
 pub spec fn is_wanted(coordinate: Coordinate, range: Range?) -> Bool {
   ends = range else return true
   ends.from <= coordinate <= ends.to or ends.to <= coordinate <= ends.from
+}
+
+pub proof fn more_margin_loses_no_row(range: LatitudeRange, less: Margin, more: Margin) {
+  require less <= more
+
+  claim every latitude: Latitude {
+    if is_wanted(latitude, widened(range, less)) { is_wanted(latitude, widened(range, more)) }
+  }
 }

@@ -32,6 +32,28 @@ fn Arc.width(self) -> Int {
 
 // Moves the west edge west and the east edge east. If they meet, that's the whole globe.
 pub fn widened(arc: Arc, margin: Margin) -> Arc {
+  claim never panics
+
+  // It adds just the meridians that are within the margin of an edge.
+  claim every longitude: Longitude {
+    is_on(result, longitude)
+      == (is_on(arc, longitude)
+        or unrolled(arc.west, longitude) - longitude.units <= margin.units
+        or unrolled(longitude, arc.east) - arc.east.units <= margin.units)
+  }
+
+  // It starts at the moved west edge, even if it's the whole globe.
+  claim (result.west.units + margin.units - arc.west.units) % 360_000_000 == 0
+
+  // With no margin it has the same meridians, in the same order.
+  claim every longitude: Longitude {
+    if margin == 0 {
+      is_on(result, longitude) == is_on(arc, longitude)
+        and unrolled(longitude, result.west) - result.west.units
+          == unrolled(longitude, arc.west) - arc.west.units
+    }
+  }
+
   // The west edge is named from -360 up to 0, so that an edge a turn east of it is a Longitude too.
   west = (arc.west.units - margin.units).floor_mod(turn) - turn
   width = min(arc.width() + 2 * margin.units, turn)
@@ -99,4 +121,13 @@ pub proof fn no_meridian_twice(axis: [Longitude], first: Size, second: Size) {
   require runs_east(axis), first < second < axis.size
 
   claim (axis[second].units - axis[first].units) % 360_000_000 != 0
+}
+
+// A box never shrinks as its margin grows, as one would whose edges passed each other.
+pub proof fn more_margin_loses_no_column(arc: Arc, less: Margin, more: Margin) {
+  require less <= more
+
+  claim every longitude: Longitude {
+    if is_on(widened(arc, less), longitude) { is_on(widened(arc, more), longitude) }
+  }
 }
