@@ -126,11 +126,13 @@ the first `publish`, `recover` or removal of a published run that finds its cata
 ## What's proved, and what's tested
 
 The proofs are about one command at a time. They say what it does with what it has read, and not
-that it succeeds or never panics. [src/layouts.stet](src/layouts.stet) defines where a point belongs.
+that it succeeds or never panics. They know a run's files only by their paths, so they don't protect a
+run that was moved or linked into another's folder. [src/layouts.stet](src/layouts.stet) defines where
+a point belongs.
 
 **Proved of a slice:**
-- It's opened on one run in the catalog: the one that's named, or else one that no other was issued
-  after. Its manifest is the one in that run's file, whose checksum is the catalog's.
+- It reads one run in the catalog: the one that's named, or else one with the latest issue time. That
+  run's manifest has the checksum that the catalog records.
 - It has exactly the run's variables, hours, levels and latitudes that were asked for, in the run's
   order. Its longitudes are exactly those inside the box, each once, from west to east. No run can
   have a meridian twice.
@@ -148,42 +150,47 @@ that it succeeds or never panics. [src/layouts.stet](src/layouts.stet) defines w
 **Proved of an ingest:**
 - Its manifest lists the checksum of every chunk of the input's grid, provided that the input doesn't
   change meanwhile. Each point's value is in its chunk, and no two chunks have the same number.
-- It writes a chunk only if it found that chunk's file missing or with the wrong checksum, and never
-  takes a chunk's name for a leftover.
+- It writes a chunk only if it found that chunk's file missing or with the wrong checksum. When it
+  clears stray files out of chunks/, it deletes none of the run's chunks.
 - It saves the manifest only after each chunk was found intact or was saved, and the folders were
   synced. A manifest that's saved reads back the same.
-- If the catalog or the ledger that it read has the run, even as removed, it never removes the
-  manifest. It then writes or removes no other file in the run's folder unless its own manifest has
-  the checksum that's recorded for the run.
+- If the catalog or the ledger has the run, even as removed, only input with the recorded checksum can
+  change a file in the run's folder. Even that input never removes the manifest.
+
+**Proved of the catalog and the ledger:**
+- Reading a catalog that's damaged or unreadable gives an error, and never an empty list. So does
+  reading a missing one, unless the ledger is missing too. That `list` reports the error is only tested.
+- If the two files differ, a publish, a remove, a prune and a recover go by both: all of their runs,
+  less those that the newer file has removed. The order is that of the file with more removals, or
+  else the ledger's.
+
+So those four commands may also finish listing or unlisting a run for a command that was killed. They
+don't check that run's chunks again.
 
 **Proved of a publish:**
-- A run is added to the catalog only after the chunk of every point in its grid has been read and
-  has matched its checksum, and its files and folders have been synced.
-- What it saves has every removal in the catalog and the ledger that it read. It has every run of
-  both, unchanged, but for those that the newer file has removed. If it succeeds, both files have
-  the run too, and were synced, the ledger first.
-- It keeps the order of the file with more removals, or else of the ledger.
+- The run that's named is added only after every chunk of its grid has been read and has matched its
+  checksum, and its files and folders have been synced.
+- It keeps every other published run, in order, and the record of every removal. If it succeeds, the
+  catalog and the ledger both have the run, and were synced.
 - A removed name comes back only with the checksum that's recorded for it.
-- It saves no file but those two.
+- It saves no file but the catalog and the ledger.
 
 **Proved of a remove and a prune:**
-- A remove takes no run off the list but the one that's named, and a prune none but those in its plan.
-  The others keep their entries and their order, and each that goes is recorded as removed.
-- The published runs in a prune's plan are exactly all but the last N, by when they were issued.
-- A run's files are deleted only after the ledger and the catalog were saved and synced without it,
-  unless neither had its name. A dry run changes no file.
+- A remove takes off the list only the run that's named, and a prune only those that it has picked.
+  The others stay, in their order, and each that goes is recorded as removed.
+- Of the published runs, a prune picks exactly all but the last N, by when they were issued. That it
+  removes all that it picks, and leaves unpublished runs alone, is only tested.
+- A run's folder is deleted only after the ledger and the catalog were saved and synced without the
+  run, unless neither had its name. A dry run changes no file.
 
 **Proved of a recover:**
-- It saves exactly the runs of the catalog and the ledger that it found intact, less those that the
-  newer has removed, and every removal. It keeps the order of the file with more removals, or else of
-  the ledger, or else of the catalog. If it found neither intact, it fails unless both were missing.
+- It saves exactly the runs and removals of the catalog and the ledger, put together as above. If just
+  one of them is intact, it copies that one. If neither is, it fails, unless both are missing.
 - It saves no file but those two. If it succeeds, both were synced, unless there were no runs and no
   ledger.
 
-**Proved of every command:**
-- Where it goes by the catalog, one that's damaged or can't be read never passes for an empty one.
-  Nor does a missing one, unless the ledger wasn't there either.
-- Nothing but an ingest, a publish, a remove, a prune or a recover changes any file.
+**Proved of the whole program:** only the code that ingests, publishes, removes, prunes or recovers can
+change a file. `list` and `slice` call none of it, but that isn't proved.
 
 **Checked on every call:** a chunk's checksum, before it's saved and whenever it's read. So are the
 checksums of the manifest, the catalog and the ledger, and that a manifest lists as many chunks as its grid has.
@@ -194,16 +201,16 @@ The proofs rest on those checks, and take two files with one checksum to be the 
   latest or in a prune.
 - Printing a slice, and finding any damage before it starts. Whole commands are compared with a plain
   model on generated grids, variables, boxes and margins. Coordinates are tried to six decimal places.
-- That good input is accepted, that different runs and chunks have different paths, and that an
-  ingest doesn't follow a link into another run's folder.
+- That good input is accepted, that a saved catalog or ledger reads back the same, that different runs
+  and chunks have different paths, and that an ingest doesn't follow a link into another run's folder.
 - That an interrupted ingest ends with the same files when it's run again, and that a published run
   survives. A simulation tries kills, power losses and a failing disk at their file operations, and
   test/large.py kills the real program.
 - That published runs keep their values and their order from one command to the next, whatever happens
   to the catalog. Generated histories of removals, losses, backups and recovers are compared with a
   model, and so is `list --all`.
-- That a killed publish never leaves a store that needs `recover`, that a killed recover can be run
-  again, and that an earlier version's store gets its ledger.
+- That a killed publish never leaves a store that needs `recover`, or a listed run that takes other
+  input. That a killed recover can be run again, and that an earlier version's store gets its ledger.
 - That a removal never cuts a slice short, follows no link and leaves no folder. That a killed one
   leaves each run whole or removed, and ends with the same files when it's run again.
 - That commands which run at once act as if they took turns, a prune for each 500 runs.
