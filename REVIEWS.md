@@ -86,3 +86,68 @@ I saw each of these. Most follow from a rule in README.md or NOTES.md, but they 
    to writing the other ranges in either order may mean the whole globe.
 9. **Damage while a slice prints leaves a CSV that looks whole.** Only the error and the exit code
    of 1 show that half of its rows were missing.
+
+## 2027-01-06, at d3eda01
+
+The code is as it was for the review above, so I looked where that didn't. I found one more small
+bug, which loses no data. No slice gave a wrong answer.
+
+### What I tried, on the built program
+- Three earlier versions: from before the ledger (1f60f7a), removals (9f99773) and margins (8832b98).
+  Today's program finished their killed ingests with the same files as its own. It read the first
+  two's stores, and those two refused a store after a removal. 300 boxes gave the same bytes in the
+  first and the last as they do today, with no margin or a margin of 0.
+- 2,000,000 floats, with every exponent. Each read back from the CSV as NOTES.md says, and the grid
+  format kept every bit.
+- One header spelled in other ways: with a byte-order mark, CRLF, sorted keys, exponents, escapes, -0
+  or a time zone. Each counted as the published run's own input.
+- Catalogs that I made up with 100,000 removals, and with 20,000 runs. The slowest command took 6 s.
+- A read-only store, unreadable folders, and a hard-linked backup.
+- SIGTERM, SIGINT and SIGHUP, closed and non-blocking output, and limits on open files and file size.
+- About 30 ways to write the store's path, odd stray files, huge tiles and hours, and mistyped options.
+
+I didn't try a real power loss, a network disk or a second user. For permissions I ran as the files'
+owner, without root's power to ignore them.
+
+### Bugs
+**1. If the store's path ends in `/.`, nothing can be published, removed, pruned or recovered.** A
+script makes such a path from `"$PWD/$dir"` when `dir` is `.`.
+
+    mkdir s
+    gridstore s/. ingest a.grid
+    gridstore s/. publish a
+
+It should print `published a`. The path names the same folder as `s`, and `ingest`, `list`, `slice` and
+`prune --dry-run` all accept it. Instead it exits with 1 and an error that doesn't say which path is
+meant:
+
+    gridstore: "(an invalid path, such as one with a name that's empty, . or .., or contains a slash)": the path or the operation is invalid
+
+So do `remove`, `prune` and `recover`. Every command works with `.`, `./`, `s/./` and `s/..`.
+
+### For the owner to decide
+I saw each of these, and none is in the list above.
+
+1. **A mistyped year makes a prune delete the real forecasts.** With a run dated 2072 and three
+   dated 2027, `prune --keep 1` removed all three, though two were published after it. Should a
+   publish or a prune warn of a date in the future?
+2. **`remove` deletes files in a folder that was never a store.** `proj` held only
+   runs/exp1/results.txt. `gridstore proj list --all` printed `exp1 unpublished`, and `remove exp1`
+   deleted it. Should a removal refuse a folder that has nothing of a store's in it?
+3. **A run that's published by a version from before the ledger is unprotected, even in a store that
+   has one.** Today's program published a, and 1f60f7a then published b without complaint. I removed
+   only the catalog. `recover` printed `recovered 1 published runs`, and b then took other input.
+   README.md says to upgrade every copy before the first removal. Should it say to do that before
+   running `recover` for the upgrade?
+4. **A slice in the grid format can take the whole run's name for good.** Ingesting one into a store
+   where its run was still unpublished replaced the run with that part, with no warning. Once that
+   was published, the whole run was refused. Should an ingest say when it replaces other input?
+5. **Nothing records a forgotten `--tile` once the manifest is gone.** A run ingested with `--tile 100`
+   lost its manifest. A slice said to ingest it again, and that was refused as "from other input or
+   with another --tile", so the operator has to guess. Should the ledger keep the size?
+6. **Any lock on the store's folder holds up a publish.** `flock s gridstore s publish b`, as a cron
+   job might be written, waited until I stopped it. It does say why after 10 s. A shared lock, which
+   needs only read access, holds it up too. Should README.md warn of this?
+7. **A prune of a backlog fails under a low limit on open files.** With 300 runs and a hard limit of
+   256, `prune --keep 8` removed nothing, and said to raise the limit. A soft limit did no harm.
+   Should it take fewer runs at once?
