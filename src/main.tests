@@ -1656,3 +1656,27 @@ test "a slice of a run that has lost its folder of chunks names the chunk that i
     expect output_of("s slice --lat 5") == csv_header
   })
 }
+
+fn no_whole_run(latest: Str) -> CommandResult {
+  refusal("no run that this prune would keep is whole: ingest run {latest} again, or remove it")
+}
+
+test "a prune refuses to leave only a damaged run, until that's mended or removed" with scenarios {
+  with_tool(() => {
+    publish_c_b_a()
+    if each(true, false) { damage("s/runs/a/chunks/0") } else { delete_by_hand("s/runs/a") }
+    before = files_in("s")
+    for options in ["", "--dry-run"] {
+      expect run_command("s prune --keep 1 {options}") == no_whole_run("a")
+      expect files_in("s") == before
+    }
+
+    if each(true, false) {
+      _ = output_of("s ingest a.grid --tile 2")
+      expect output_of("s prune --keep 1") == "removed c\nremoved b\n"
+    } else {
+      _ = output_of("s remove a")
+      expect output_of("s prune --keep 1") == "removed c\n"
+    }
+  })
+}
