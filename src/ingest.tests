@@ -1,6 +1,7 @@
 import file_details
 import io
 import system { FakeDisk }
+import ./by_hand { put_link }
 import ./grids { RunName }
 import ./publish
 import ./samples { Sample }
@@ -29,16 +30,11 @@ test "an ingest doesn't follow a link into a published run's folder" {
 // Puts a link to one of run a's files or folders in place of run b's.
 fn link_b_to_a() {
   match each(0..4) {
-    0 => link("s/runs/b", "a")
-    1 => link("s/runs/b/manifest", "../a/manifest")
-    2 => link("s/runs/b/chunks", "../a/chunks")
-    else => link("s/runs/b/chunks/0", "../../a/chunks/0")
+    0 => put_link("s/runs/b", "a")
+    1 => put_link("s/runs/b/manifest", "../a/manifest")
+    2 => put_link("s/runs/b/chunks", "../a/chunks")
+    else => put_link("s/runs/b/chunks/0", "../../a/chunks/0")
   }
-}
-
-fn link(at: Path, target: Path) {
-  io.remove_tree(at)
-  file_details.make_symlink(target, at)
 }
 
 test "no link lets an ingest or a mending of one run change another that's published" {

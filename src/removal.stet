@@ -49,6 +49,14 @@ pub fn prune<E>(
     target == store and last plan(store, keep) returned doomed and doomed.starts_with(names)
   }
 
+  // It never takes away the last whole run.
+  claim before Store.remove_from_catalog(_, names, _) {
+    last Store.read_published(store) returned was
+      and ((every name in names { was.find(name) is none }) or any kept in was.entries {
+        not names.has(kept.run) and store.run(kept.run).found_whole(kept)
+      })
+  }
+
   claim before Run.delete(target, _) { is_unlisted(store, target) }
   claim never uses files except [
     files.read,

@@ -27,6 +27,7 @@ pub type Problem =
   | removed(RunName)
   | linked_folder(RunName)
   | shares_folder(RunName, RunName)
+  | no_whole_run(latest: RunName)
   | not_published(RunName)
   | nothing_published
   | no_such_variable(RunName, VariableName)
@@ -52,6 +53,8 @@ pub Problem is Shown {
       :linked_folder(run) => "run {run} can't be ingested, since its folder in the store is a link"
       :shares_folder(run, other) =>
         "run {run} can't be removed, since run {other} is read through a link to its folder"
+      :no_whole_run(latest) =>
+        "no run that this prune would keep is whole: ingest run {latest} again, or remove it"
       :not_published(run) => "no published run is named {run}"
       :nothing_published => "no run has been published"
       :no_such_variable(run, name) => "run {run} has no variable {name}"
@@ -669,6 +672,15 @@ pub fn Run.published_manifest(self, entry: Entry) -> Manifest {
   (manifest, fingerprint) = @read_manifest() else fail Problem.damaged_manifest(@name)
   if fingerprint != entry.fingerprint { fail Problem.damaged_manifest(@name) }
   manifest
+}
+
+// True if the manifest that was published was read, and so was each of its chunks.
+pub spec fn Run.found_whole(self, entry: Entry) -> Bool {
+  any Run.published_manifest(run, asked) returned manifest {
+    run == self and asked == entry and every number in 0..manifest.checksums.size {
+      Run.read_chunk(self, manifest, number) returned _
+    }
+  }
 }
 
 pub fn Run.save_manifest(self, manifest: Manifest) {
