@@ -21,6 +21,7 @@ None.
 9. A removal, even a killed one, never cuts a slice short or harms a run that stays.
 10. A margin of 0 gives me exactly the slice that no margin does, which is my box as I wrote it.
 11. A point is printed with the same coordinates and the same value, whatever my margin.
+12. A prune never takes away my last whole run.
 
 README.md gives the limit of rules 5 to 8, for a store that also has no intact ledger.
 
@@ -75,6 +76,11 @@ README.md gives the limit of rules 5 to 8, for a store that also has no intact l
   The next publish, recover, remove or prune that succeeds takes it off the list, unless that's a
   publish of the run itself. Such a publish brings back any removed run whose files are still whole.
 - Until `removed RUN` is printed, a power loss may put a run that had left the list back on it, whole.
+- To a prune, a run with a file that can't be read isn't whole. It tries the runs that it keeps from
+  the one published last, and doesn't hold up a publish of any of them as it reads.
+- Finishing a killed removal counts as taking a run off the list while `list` still shows that run.
+  If no other run is published, a prune then refuses and names that one. `remove` finishes it.
+- A dry run waits for no other command, so it counts a removal that's under way as a killed one.
 - A prune takes up to 500 runs off the list at once, and then deletes their files in order. A slow
   slice of one holds up the deletion of those after it, and any ingest or publish of them.
 - A removal refuses a folder that another run was moved into by hand, while that run's own name is a

@@ -50,6 +50,10 @@ edge stops at the pole. WEST and EAST move by degrees of longitude, the same at 
 Both print `removed RUN` once the run's files are gone for good. A prune leaves unpublished runs
 alone. Of a link, only the link goes. If either command is killed, run it again.
 
+A prune takes runs off the list only if one that it keeps is whole, with its manifest and every chunk
+as published. It reads that run to find out. If none is whole, it changes nothing and fails, naming the
+latest run for you to ingest again or remove. A dry run answers likewise. `remove` makes no such check.
+
 A run leaves the list first, and its files go when the slices that were reading it are over. So a
 slice whose output nobody reads keeps the removal waiting. Runs that aren't being removed can be
 ingested, published and sliced meanwhile.
@@ -180,6 +184,9 @@ don't check that run's chunks again.
   The others stay, in their order, and each that goes is recorded as removed.
 - Of the published runs, a prune picks exactly all but the last N, by when they were issued. That it
   removes all that it picks, and leaves unpublished runs alone, is only tested.
+- A prune takes a published run off the list only after it has read one that stays, and found its
+  manifest and every chunk as published. That it goes ahead whenever there's such a run is only tested.
+  So is the check in a dry run, and for a run that a killed removal has left in the catalog alone.
 - A run's folder is deleted only after the ledger and the catalog were saved and synced without the
   run, unless neither had its name. A dry run changes no file.
 

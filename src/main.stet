@@ -142,7 +142,7 @@ fn prune_runs(store: Store, asked: PruneOptions) {
   claim if asked.dry_run { removal.prune never called }
 
   if asked.dry_run {
-    for name in removal.plan(store, asked.keep) { print("would remove {name}") }
+    for name in removal.dry_run(store, asked.keep) { print("would remove {name}") }
   } else {
     removal.prune(store, asked.keep, name => print("removed {name}"))
   }

@@ -1680,3 +1680,80 @@ test "a prune refuses to leave only a damaged run, until that's mended or remove
     }
   })
 }
+
+test "a prune that was killed before it saved the catalog checks again what it keeps"
+    with scenarios {
+  with_tool(() => {
+    publish_c_b_a()
+    before = files_in("s")
+    _ = output_of("s prune --keep 1")
+    for path, contents in before {
+      if path != "ledger" { write_file("s/{path}", contents) }
+    }
+
+    for run in ["b", "c"] { write_file("s/removing/{run}", "") }
+    damage("s/runs/a/chunks/0")
+    expect run_command("s prune --keep 1") == no_whole_run("a")
+    expect output_of("s slice --run b") == csv_header + "b,t,0,850,0,0,1\n"
+  })
+}
+
+test "a prune reads just one whole run, and none if it takes nothing off the list" with scenarios {
+  with_tool(() => {
+    publish_c_b_a()
+    (run, keep, output) = each(("a", 3, ""), ("b", 2, "removed c\n"))
+    expect main_host().edit_disk((edit disk) => disk.stall("s/runs/{run}/chunks/0"))
+    expect output_of("s prune --keep {keep}") == output
+  })
+}
+
+test "a run that can't be read isn't whole" with scenarios {
+  with_tool(() => {
+    publish_c_b_a()
+    main_host().edit_disk((edit disk) => disk.denied = ["s/runs/a/chunks/0"])
+    expect run_command("s prune --keep 1") == no_whole_run("a")
+    expect output_of("s prune --keep 2") == "removed c\n"
+  })
+}
+
+test "a prune that's reading a run holds up no other command, and plans again after them"
+    with scenarios {
+  with_tool(() => {
+    publish_c_b_a()
+    expect main_host().edit_disk((edit disk) => disk.stall("s/runs/a/chunks/0"))
+    prune = start_command("s prune --keep 1")
+    scenarios.wait(1s)
+    publish_sample(tiny("next", 3))
+    damage("s/runs/next/chunks/0")
+
+    _ = main_host().edit_disk((edit disk) => disk.stall(none))
+    expect prune.wait_for_exit(1m) == 1 and output_of("s list").lines().size == 4
+  })
+}
+
+test "a prune and a command that changes its last whole run act as if they took turns"
+    with scenarios {
+  set_time_limit(120s)
+  prune = "s prune --keep 2"
+  other = each("s remove b", "s ingest a.grid --tile 2")
+  (first, second) = each((prune, other), (other, prune))
+  with_tool(() => {
+    publish_sample(tiny("d", 3))
+    publish_c_b_a()
+    damage("s/runs/a/chunks/0")
+    check_concurrent(first, second)
+  })
+}
+
+test "a dry run doesn't take a removal beside it for damage" with scenarios {
+  with_tool(() => {
+    publish_c_b_a()
+    expect main_host().edit_disk((edit disk) => disk.stall("s/runs/a/manifest"))
+    dry_run = start_command("s prune --keep 1 --dry-run")
+    scenarios.wait(1s)
+    _ = output_of("s remove a")
+
+    _ = main_host().edit_disk((edit disk) => disk.stall(none))
+    expect dry_run.wait_for_exit(1m) == 0 and dry_run.stdout() == "would remove c\n"
+  })
+}

@@ -11,6 +11,10 @@ const runs_at_once = 500
 // The lock of each run that has a folder to lock.
 type Turns = Map<RunName, io.Lock>
 
+// The runs that a prune has to remove or finish removing, in the order of `list`, and the records
+// that they were picked from.
+data Plan { doomed: List<RunName>, published: Catalog }
+
 pub fn remove(store: Store, name: RunName) {
   // It removes just this run, and deletes no file of it until it's off the list.
   claim before Store.remove_from_catalog(target, names, _) { target == store and names == [name] }
@@ -46,7 +50,7 @@ pub fn prune<E>(
 ) {
   // It removes only what it has just planned to, and deletes no run that's still on the list.
   claim before Store.remove_from_catalog(target, names, _) {
-    target == store and last plan(store, keep) returned doomed and doomed.starts_with(names)
+    target == store and last plan(store, keep) returned latest and latest.doomed.starts_with(names)
   }
 
   // It never takes away the last whole run.
@@ -61,6 +65,7 @@ pub fn prune<E>(
   claim never uses files except [
     files.read,
     take_turn,
+    Store.lock_records,
     Store.remove_from_catalog,
     Run.delete,
     Store.unmark,
@@ -68,13 +73,23 @@ pub fn prune<E>(
   ]
 
   loop {
-    batch = copy plan(store, keep).first_items(batch_size)
-    var (turns, records) = take_turn(store, batch)
+    batch = copy plan(store, keep).doomed.first_items(batch_size)
+    var turns = take_turn(store, batch).0
 
-    // Another command may have published or removed a run while this waited.
-    planned = plan(store, keep)
-    if planned.first_items(batch_size) != batch { continue }
+    // The check comes after the waits, which may be long. It's slow, so the records aren't locked.
+    planned = checked_plan(store, keep)
+    records = store.lock_records()
 
+    // Another command may have ingested, published or removed a run meanwhile.
+    if planned.doomed.first_items(batch_size) != batch
+        or not has_every_turn(store, batch, turns)
+        or plan(store, keep) != planned {
+      continue
+    }
+
+    prove every name in batch { planned.doomed.has(name) }
+    prove planned.is_safe(store)
+    prove last Store.read_published(store) returned was and was == planned.published
     store.remove_from_catalog(batch, records)
     for name in batch {
       turn = turns.swap_remove(name)
@@ -83,24 +98,58 @@ pub fn prune<E>(
       report(name)
     }
 
-    if planned.size <= batch_size { return store.sync_marks() }
+    if planned.doomed.size <= batch_size { return store.sync_marks() }
   }
 }
 
-// Returns the runs that a prune has to remove or finish removing, in the order of `list`.
-pub fn plan(store: Store, keep: Keep) -> List<RunName> {
+// Returns the runs that a prune would remove, or fails as it would.
+pub fn dry_run(store: Store, keep: Keep) -> List<RunName> { checked_plan(store, keep).doomed }
+
+// Fails if the plan would take runs off the list and keep none that's whole.
+fn checked_plan(store: Store, keep: Keep) -> Plan {
+  claim if succeeds { result.is_safe(store) }
+
+  loop {
+    planned = plan(store, keep)
+    (doomed, published) = (Set.of(planned.doomed), planned.published)
+
+    // A killed removal may have left a run in the catalog that's out of the ledger.
+    listed = published.entries + store.read_catalog().entries
+    leaving = listed.last_where(entry => doomed.has(entry.run)) else return planned
+
+    for entry in reverse published.entries {
+      if not doomed.has(entry.run) and store.run(entry.run).is_whole(entry) { return planned }
+    }
+
+    // What looked like damage may have been another removal at work.
+    if store.read_published() == published {
+      fail Problem.no_whole_run((published.latest() else leaving).run)
+    }
+  }
+}
+
+// True if it takes no published run, or keeps one that was found whole.
+spec fn Plan.is_safe(self, store: Store) -> Bool {
+  (every entry in @published.entries { not @doomed.has(entry.run) })
+    or any kept in @published.entries {
+      not @doomed.has(kept.run) and store.run(kept.run).found_whole(kept)
+    }
+}
+
+fn plan(store: Store, keep: Keep) -> Plan {
   // It has every surplus run, and no other that's published.
   claim if succeeds {
     last Store.read_published(store) returned was
-      and (every entry in was.surplus(keep) { result.has(entry.run) })
-      and every name in result {
+      and result.published == was
+      and (every entry in was.surplus(keep) { result.doomed.has(entry.run) })
+      and every name in result.doomed {
         was.find(name) is none or was.surplus(keep).any(entry => entry.run == name)
       }
   }
 
   published = store.read_published()
   doomed = unfinished(published, store.marked_runs()) + published.surplus(keep)
-  doomed.sorted_by(entry => entry.issued).map(entry => entry.run)
+  Plan { doomed: doomed.sorted_by(entry => entry.issued).map(entry => entry.run), published }
 }
 
 // Returns the marked runs that are removed, in the order of their last removals.
@@ -129,12 +178,14 @@ fn take_turn(store: Store, names: [RunName]) -> (Turns, io.Lock) {
       if store.run(name).lock_if_there() is some(lock) { turns[name] = lock }
     }
 
-    // An ingest may have made a missing folder while this waited.
     records = store.lock_records()
-    if names.all(name => turns.has(name) or not store.run(name).has_folder()) {
-      return (turns, records)
-    }
+    if has_every_turn(store, names, turns) { return (turns, records) }
   }
+}
+
+// False if an ingest has made a folder that was missing when the runs were locked.
+fn has_every_turn(store: Store, names: [RunName], turns: Turns) -> Bool {
+  names.all(name => turns.has(name) or not store.run(name).has_folder())
 }
 
 spec fn is_unlisted(store: Store, run: Run) -> Bool {

@@ -136,3 +136,18 @@ test "a prune takes runs off the list just when one that it keeps is whole" (
     expect tree("s") == before
   }
 }
+
+test "a prune notices damage that came while it waited for its turn" {
+  for name in ["b", "a"] { add_run(name) }
+  _ = tasks.all(
+    () => {
+      _lock = if each(true, false) { Store("s").run("b").lock() } else { Store("s").lock_records() }
+      _ = tasks.sleep(2s)
+      io.remove("s/runs/a/chunks/0")
+    },
+    () => {
+      _ = tasks.sleep(1s)
+      expect prune(Store("s"), 1, report: _ => {}) fails Problem.no_whole_run("a")
+    },
+  )
+}

@@ -683,6 +683,25 @@ pub spec fn Run.found_whole(self, entry: Entry) -> Bool {
   }
 }
 
+// Reads the whole run. A file that can't be read counts as damage, unless that may pass.
+pub fn Run.is_whole(self, entry: Entry) -> Bool {
+  claim if succeeds and result { @found_whole(entry) }
+
+  {
+    manifest = @published_manifest(entry)
+    for number in 0..manifest.checksums.size {
+      invariant every at in 0..number { Run.read_chunk(self, manifest, at) returned _ }
+
+      _ = @read_chunk(manifest, number)
+    }
+
+    true
+  } catch e {
+    if e is io.Error(problem) and problem.reason.is_transient() { fail problem }
+    false
+  }
+}
+
 pub fn Run.save_manifest(self, manifest: Manifest) {
   claim never uses files except [io.save]
   claim before io.save(path, file, durable) {
