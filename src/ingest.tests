@@ -1,7 +1,7 @@
 import file_details
 import io
 import system { FakeDisk }
-import ./by_hand { put_link }
+import ./by_hand { put_link, tree }
 import ./grids { RunName }
 import ./publish
 import ./samples { Sample }
@@ -46,4 +46,15 @@ test "no link lets an ingest or a mending of one run change another that's publi
   link_b_to_a()
   ingest_sample("b", 100) catch _ {}
   expect files_of_a() == before
+}
+
+test "an ingest refuses a folder that a published run was moved to and is linked to" {
+  ingest_sample("a", 0)
+  publish.publish(Store("s"), "a")
+  io.rename("s/runs/a", "s/runs/x")
+  put_link("s/runs/a", "x")
+  if each(false, true) { io.remove("s/runs/x/manifest") }
+  before = tree("s")
+  expect ingest_sample("x", 100) fails Problem.would_overwrite("x", "a")
+  expect tree("s") == before
 }

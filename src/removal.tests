@@ -151,3 +151,27 @@ test "a prune notices damage that came while it waited for its turn" {
     },
   )
 }
+
+test "a run that's read through a link keeps its chunks when its manifest is damaged" {
+  add_run("a")
+  io.rename("s/runs/a", "s/runs/x")
+  put_link("s/runs/a", "x")
+  io.save("s/runs/x/manifest", "cut short")
+  before = tree("s")
+  expect remove(Store("s"), "x") fails Problem.shares_folder("x", "a")
+  expect tree("s") == before
+
+  remove(Store("s"), "a")
+  expect io.list_names("s/runs") == ["x"] and io.list_names("s/runs/x/chunks").size == 4
+}
+
+test "a folder that a published run's link passes through isn't removed" {
+  add_run("a")
+  io.make_folders("s/runs/x")
+  io.rename("s/runs/a", "s/runs/y")
+  put_link("s/runs/x/hop", "../y")
+  put_link("s/runs/a", "x/hop")
+  before = tree("s")
+  expect remove(Store("s"), "x") fails Problem.shares_folder("x", "a")
+  expect tree("s") == before
+}

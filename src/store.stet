@@ -27,6 +27,7 @@ pub type Problem =
   | removed(RunName)
   | linked_folder(RunName)
   | shares_folder(RunName, RunName)
+  | would_overwrite(RunName, RunName)
   | no_whole_run(latest: RunName)
   | not_published(RunName)
   | nothing_published
@@ -53,6 +54,8 @@ pub Problem is Shown {
       :linked_folder(run) => "run {run} can't be ingested, since its folder in the store is a link"
       :shares_folder(run, other) =>
         "run {run} can't be removed, since run {other} is read through a link to its folder"
+      :would_overwrite(run, other) =>
+        "run {run} can't be ingested, since run {other} is read through a link to its folder"
       :no_whole_run(latest) =>
         "no run that this prune would keep is whole: ingest run {latest} again, or remove it"
       :not_published(run) => "no published run is named {run}"
