@@ -175,3 +175,95 @@ test "a folder that a published run's link passes through isn't removed" {
   expect remove(Store("s"), "x") fails Problem.shares_folder("x", "a")
   expect tree("s") == before
 }
+
+type Neighbor = x | y | z
+type Depth = at_name | in_folder | among_chunks
+type Spelling = relative | absolute | by_way_of_store | by_way_of(Neighbor)
+
+// A place in runs/ for a's folder or for a link on the way there, and how a link to it is written.
+data Place { owner: Neighbor, depth: Depth, spelling: Spelling }
+type Places = List<Place> where 1 <= it.size <= 3
+
+fn Place.below_runs(self) -> Text {
+  match @depth {
+    :at_name => "{@owner.name}"
+    :in_folder => "{@owner.name}/moved"
+    :among_chunks => "{@owner.name}/chunks/moved"
+  }
+}
+
+fn Place.target(self, from: Str) -> Path {
+  runs = "./" + "../".repeat(from.count("/"))
+  system.any_path(match @spelling {
+    :relative => "{runs}{@below_runs()}"
+    :absolute => "{io.real_path("s/runs")}/{@below_runs()}"
+    :by_way_of_store => "{runs}../../s/runs/{@below_runs()}"
+    :by_way_of(other) => "{runs}{other.name}/../{@below_runs()}"
+  })
+}
+
+// Moves a's folder to each place in turn, and leaves a link behind each time.
+fn move_a(places: [Place]) {
+  var at = "a", used = Set<Neighbor>()
+  for place in places {
+    if not used.add(place.owner) { continue }
+    (from, to) = (system.any_path("s/runs/{at}"), system.any_path("s/runs/{place.below_runs()}"))
+    io.remove_tree(to)
+    io.rename(from, to)
+    put_link(from, place.target(at))
+    at = place.below_runs()
+  }
+}
+
+// The disk itself follows the links here, since this path has no name from data.
+fn a_has_a_folder() -> Bool {
+  (io.stat("s/runs/a") catch _ { none })?.kind == :folder
+}
+
+fn a_needs(name: RunName) -> Bool {
+  if not a_has_a_folder() { return false }
+  io.rename("s/runs/{name}", "aside")
+  is_needed = not a_has_a_folder()
+  io.rename("aside", "s/runs/{name}")
+  is_needed
+}
+
+type Command = ingest | remove | prune | dry_run
+
+test "a name is refused just when a published run's link needs it, and then nothing changes" (
+  places: Places,
+  lost: RunPart?,
+  neighbor: Neighbor,
+  command: Command,
+) {
+  name: RunName = "{neighbor.name}"
+  add_run(name)
+  for other in ["x", "y", "z", "a", "last"].filter(other => other != name) { add_run(other) }
+  if lost is some(part) { put_in(:damaged(part, :deleted), "a") }
+  move_a(places)
+  io.save("in.grid", Sample { run: name }.file())
+
+  (is_needed, before) = (a_needs(name), tree("s"))
+  refusal: Problem? = {
+    match command {
+      :ingest => _ = ingest.ingest(Store("s"), run_files.open("in.grid"), 2)
+      :remove => remove(Store("s"), name)
+      :prune => prune(Store("s"), 4, report: _ => {})
+      :dry_run => _ = dry_run(Store("s"), 4)
+    }
+
+    none
+  } catch Problem(problem) {
+    problem
+  }
+
+  if is_needed and command is :ingest {
+    expect refusal == :would_overwrite(name, "a") and tree("s") == before
+  } else if is_needed {
+    expect refusal == :shares_folder(name, "a") and tree("s") == before
+  } else if command is :ingest and before["runs/{name}"] is :link(_) {
+    expect refusal == :linked_folder(name)
+  } else {
+    expect refusal is none
+  }
+}
