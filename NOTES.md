@@ -22,8 +22,11 @@ None.
 10. A margin of 0 gives me exactly the slice that no margin does, which is my box as I wrote it.
 11. A point is printed with the same coordinates and the same value, whatever my margin.
 12. A prune never takes away my last whole run.
+13. Ingesting or removing one run never harms another published run.
+14. A killed removal, run again, still ends with the same files.
 
-README.md gives the limit of rules 5 to 8, for a store that also has no intact ledger.
+README.md gives the limit of rules 5 to 8, for a store that also has no intact ledger, and
+of rule 13, for links.
 
 ## Other rules
 - The latest is the published run that was issued last, and in a tie the one published last. No date
@@ -36,8 +39,10 @@ README.md gives the limit of rules 5 to 8, for a store that also has no intact l
 - A published run refuses any input but its own, with the same `--tile`. Ingesting that again mends
   its damaged chunks or manifest. A correction needs a new name.
 - The store's folder may be a link, but an ingest refuses a run whose own folder is one, and no
-  command follows a link out of the store. An ingest replaces whatever is in its run's folder, even
-  if another run was moved there by hand.
+  command follows a link out of the store. An ingest replaces another run that was moved into its
+  folder by hand, unless that run is published and linked to it.
+- An ingest goes ahead in an empty folder, or one that it made, even if a published run's link now
+  reaches that folder. Once it has finished, the link blocks that name like any other.
 - A manifest that lists more or fewer chunks than its grid has counts as damaged.
 - Publishing a listed run again checks its chunks, and doesn't change which run is the latest.
 - An ingest, a publish or a removal waits for any other that's working on the same run.
@@ -84,4 +89,7 @@ README.md gives the limit of rules 5 to 8, for a store that also has no intact l
 - A prune takes up to 500 runs off the list at once, and then deletes their files in order. A slow
   slice of one holds up the deletion of those after it, and any ingest or publish of them.
 - A removal refuses a folder that another run was moved into by hand, while that run's own name is a
-  link to it. It refuses a second link to that folder too.
+  link to it and its manifest is intact, even if it isn't published. It refuses a second link to that
+  folder too.
+- If any run that a prune picks is refused for a link, it removes none, and a dry run fails likewise.
+  That holds even if the linked run is picked too. Removing the linked run first lets it through.

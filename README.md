@@ -66,6 +66,17 @@ input with the same `--tile`, and publish it. Any other name is free once its ru
 - **Upgrade every copy of the program before the first removal.** Earlier versions' slices aren't
   waited for, and those versions refuse a store from which a published run has been removed.
 
+## Runs that were moved and linked
+
+If a published run's folder in runs/ is a link that reaches a folder in or through another name, then
+`ingest`, `remove` and `prune` refuse that name and say which run needs it, even if that run is damaged.
+A link that leads nowhere blocks nothing, and removing the linked run deletes just its link.
+
+**The limit: no command looks outside the store.** A link that ends out there counts as leading nowhere.
+So does one that another link out there leads straight to a run's folder, which no slice can follow
+either. And these refusals begin when the run is published, so don't publish it while a name that it
+needs is being ingested or removed.
+
 ## Run files
 
 A run file is one line of JSON, and then a little-endian 32-bit float for every point. They're
@@ -88,6 +99,7 @@ Coordinates have at most six decimal places, and needn't be evenly spaced or cov
     ledger               the same list again, for when the catalog is lost
     runs/NAME/manifest   the run's axes, and the checksum of each chunk
     runs/NAME/chunks/N   256 by 256 points of one variable, hour and level (ingest --tile sets the size)
+    runs/NAME/.new       an empty file, while an ingest fills a new folder that a link leads to
     removing/NAME        an empty file, while a removal has yet to delete the run's files
 
 Every file is written whole, synced and then renamed. An ingest works out each chunk's checksum from
@@ -130,9 +142,9 @@ the first `publish`, `recover` or removal of a published run that finds its cata
 ## What's proved, and what's tested
 
 The proofs are about one command at a time. They say what it does with what it has read, and not
-that it succeeds or never panics. They know a run's files only by their paths, so they don't protect a
-run that was moved or linked into another's folder. [src/layouts.stet](src/layouts.stet) defines where
-a point belongs.
+that it succeeds or never panics. They know a run's files only by their paths, so protecting a run that
+was moved or linked into another's folder is only tested. [src/layouts.stet](src/layouts.stet) defines
+where a point belongs.
 
 **Proved of a slice:**
 - It reads one run in the catalog: the one that's named, or else one with the latest issue time. That
@@ -220,6 +232,8 @@ The proofs rest on those checks, and take two files with one checksum to be the 
   input. That a killed recover can be run again, and that an earlier version's store gets its ledger.
 - That a removal never cuts a slice short, follows no link and leaves no folder. That a killed one
   leaves each run whole or removed, and ends with the same files when it's run again.
+- That a name is refused just when a published run's link needs it. Generated chains of links are
+  compared with what the disk does once that name is moved aside.
 - That commands which run at once act as if they took turns, a prune for each 500 runs.
   An ingest and a publish are proved to take the run's lock, but not to keep it. The other locks
   are only tested.

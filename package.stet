@@ -5,3 +5,4 @@ limits src/main.stet
   may read args
   may edit $1
   only src/store, src/run_files may use files
+  only src/store may use system.any_path

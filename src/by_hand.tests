@@ -6,6 +6,7 @@ import io
 pub fn put_link(at: Path, target: Path) {
   io.remove_tree(at)
   file_details.make_symlink(target, at)
+  io.sync_parent(at)
 }
 
 pub fn put_file(at: Path, contents: [u8]) {

@@ -28,6 +28,9 @@ pub fn ingest(store: Store, input: RunFile, side: Side) -> Summary {
     Store.make_folders,
     Store.make_and_lock,
     Store.unmark,
+    Run.is_new,
+    Run.mark_new,
+    Run.unmark_new,
     Run.remove_manifest,
     Run.remove_empty_folders,
     complete_run,
@@ -35,29 +38,42 @@ pub fn ingest(store: Store, input: RunFile, side: Side) -> Summary {
   claim before Store.read_published(_) { Run.lock(store.run(input.grid.run)) returned _ }
   claim before Run.remove_manifest(target) { is_unpublished(store, target) }
   claim before complete_run(target, listed, _) { may_write(store, target, listed) }
+  claim before Run.mark_new(target) { is_accepted(store, target, input) }
+  claim before Run.unmark_new(target) { is_accepted(store, target, input) }
 
   store.check_catalog()
   run = store.run(input.grid.run)
-  run.check_not_linked()
+  store.check_not_linked(run)
   _lock = store.make_and_lock(run)
-  store.make_folders(run)
   catalog = store.read_published()
-  published = catalog.reservation(run.name)
-
-  // From here on, an earlier input with this name can't be published by mistake.
-  if published is none { run.remove_manifest() }
+  needed = store.published_need([run.name])
+  if needed is some(need) and not run.is_new() { fail Problem.would_overwrite(run.name, need.run) }
 
   // A run that was ever published only accepts the input that it came from, which mends any damage.
-  manifest = Manifest.of(input, side)
-  if published is some(entry) and entry.fingerprint != manifest.fingerprint() {
-    if not catalog.is_removed(run.name) { fail Problem.already_published(run.name) }
-    run.remove_empty_folders()
-    fail Problem.reserved(run.name)
+  var accepted: Manifest? = none
+  if catalog.reservation(run.name) is some(entry) {
+    offered = Manifest.of(input, side)
+    if entry.fingerprint != offered.fingerprint() {
+      if not catalog.is_removed(run.name) { fail Problem.already_published(run.name) }
+      run.remove_empty_folders()
+      fail Problem.reserved(run.name)
+    }
+
+    accepted = offered
   }
+
+  if needed is not none { run.mark_new() }
+  store.make_folders(run)
+
+  // From here on, an earlier input with this name can't be published by mistake.
+  if accepted is none { run.remove_manifest() }
+  manifest = accepted else Manifest.of(input, side)
 
   // A prune mustn't take these files for what a killed removal left.
   store.unmark(run.name)
-  complete_run(run, manifest, input)
+  summary = complete_run(run, manifest, input)
+  run.unmark_new()
+  summary
 }
 
 // Makes the run's files those that the manifest lists.
@@ -178,5 +194,13 @@ spec fn may_write(store: Store, run: Run, manifest: Manifest) -> Bool {
         and if published.reservation(run.name) is some(entry) {
           entry.fingerprint == manifest.fingerprint()
         }
+    }
+}
+
+// True if the run isn't published, or was published with the manifest that this input gave.
+spec fn is_accepted(store: Store, run: Run, input: RunFile) -> Bool {
+  is_unpublished(store, run)
+    or any Manifest.of(from, _) returned manifest {
+      from.grid == input.grid and may_write(store, run, manifest)
     }
 }

@@ -6,6 +6,7 @@ import server/scenarios {
   CommandResult, check_all_or_nothing, check_concurrent, main_host, power_loss, read_file_bytes,
   remove_file, run_command, start_command, write_file,
 }
+import ./by_hand { put_link }
 import ./chunks { Manifest }
 import ./samples { Sample }
 import ./sealed
@@ -1755,5 +1756,25 @@ test "a dry run doesn't take a removal beside it for damage" with scenarios {
 
     _ = main_host().edit_disk((edit disk) => disk.stall(none))
     expect dry_run.wait_for_exit(1m) == 0 and dry_run.stdout() == "would remove c\n"
+  })
+}
+
+fn link_by_hand(at: Path, target: Path) {
+  main_host().run_function(() => put_link(at, target) catch _ { panic("it can be linked") })
+}
+
+test "an interrupted ingest ends the same, though a link that led nowhere now leads to its folder"
+    with scenarios {
+  with_tool(() => {
+    write_file("a.grid", tiny("a", 0).file())
+    _ = output_of("fresh ingest a.grid --tile 2")
+    publish_sample(tiny("b", 100))
+    link_by_hand("s/runs/b", "a")
+    simulate(() => { _ = run_command(ingest_a) })
+
+    // Once the ingest is done, the link protects its folder like any other.
+    refused = refusal("run a can't be ingested, since run b is read through a link to its folder")
+    if files_in("s/runs/a") != files_in("fresh/runs/a") { _ = output_of(ingest_a) }
+    expect run_command(ingest_a) == refused and files_in("s/runs/a") == files_in("fresh/runs/a")
   })
 }

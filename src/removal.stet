@@ -31,6 +31,7 @@ pub fn remove(store: Store, name: RunName) {
 
   run = store.run(name)
   (turns, records) = take_turn(store, [name])
+  store.check_not_shared([name])
   if store.read_published().reservation(name) is none and not run.is_begun(turns.has(name)) {
     if turns.has(name) { run.remove_empty_folders() }
     fail Problem.unknown(name)
@@ -105,12 +106,13 @@ pub fn prune<E>(
 // Returns the runs that a prune would remove, or fails as it would.
 pub fn dry_run(store: Store, keep: Keep) -> List<RunName> { checked_plan(store, keep).doomed }
 
-// Fails if the plan would take runs off the list and keep none that's whole.
+// Fails if the plan would harm another run, or take runs off the list and keep none that's whole.
 fn checked_plan(store: Store, keep: Keep) -> Plan {
   claim if succeeds { result.is_safe(store) }
 
   loop {
     planned = plan(store, keep)
+    store.check_not_shared(planned.doomed)
     (doomed, published) = (Set.of(planned.doomed), planned.published)
 
     // A killed removal may have left a run in the catalog that's out of the ledger.
@@ -170,6 +172,7 @@ fn unfinished(published: Catalog, marked: [RunName]) -> List<Entry> {
 fn take_turn(store: Store, names: [RunName]) -> (Turns, io.Lock) {
   claim never uses files except [files.read, Run.lock, Store.lock_records]
 
+  // If two of the names had one folder, this would wait for its own lock.
   store.check_not_shared(names)
   loop {
     // Every removal locks in the same order, so no two wait for each other.

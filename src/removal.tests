@@ -267,3 +267,46 @@ test "a name is refused just when a published run's link needs it, and then noth
     expect refusal is none
   }
 }
+
+test "a link blocks nothing if it leads nowhere, or if its damaged run isn't published" {
+  add_run("x")
+  is_published = each(true, false)
+  add_run("a", is_published)
+  io.save("s/runs/x/notes", "")
+  put_link("s/runs/x/loop", "../a")
+  put_link(
+    "s/runs/a",
+    if is_published { each("x/none", "x/notes", "x/loop", "/s/runs/x") } else { "x" },
+  )
+  add_run("x")
+  remove(Store("s"), "x")
+  expect io.list_names("s/runs") == ["a"]
+}
+
+test "a removal refuses a name that a run came to need while it waited" {
+  for name in ["x", "y"] { add_run(name) }
+  add_run("a", is_published: false)
+  io.rename("s/runs/a", "s/runs/moved")
+  put_link("s/runs/x/hop", "../moved")
+  put_link("s/runs/a", "x/hop")
+  _ = tasks.all(
+    () => {
+      _lock = Store("s").run("x").lock()
+      _ = tasks.sleep(2s)
+      publish.publish(Store("s"), "a")
+    },
+    () => {
+      _ = tasks.sleep(1s)
+      expect remove(Store("s"), "x") fails Problem.shares_folder("x", "a")
+    },
+  )
+}
+
+test "a prune changes nothing if a name in a later batch is needed" {
+  for name in ["y", "x", "a"] { add_run(name) }
+  io.rename("s/runs/a", "s/runs/x/moved")
+  put_link("s/runs/a", "x/moved")
+  before = tree("s")
+  expect prune(Store("s"), 1, 1, _ => {}) fails Problem.shares_folder("x", "a")
+  expect tree("s") == before
+}

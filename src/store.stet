@@ -4,9 +4,14 @@
 //     ledger               the same, but saved first. It's what protects a published run
 //     runs/NAME/chunks/N   the values of chunk N
 //     runs/NAME/manifest   the run's Manifest, which is saved after all of its chunks
+//     runs/NAME/.new       an empty file, while an ingest fills a new folder that a link leads to
 //     removing/NAME        an empty file, which marks a run whose files a removal has yet to delete
+part links
+
+import file_details
 import io
 import json
+import system
 import unix { FileInfo }
 import ./catalog { Catalog, Entry }
 import ./chunks { Manifest, checksum }
@@ -90,6 +95,7 @@ fn Run.hold_path(self) -> Path { "{@folder}/chunks/" }
 fn Run.chunks_folder(self) -> Path { "{@folder}/chunks" }
 fn Run.chunk_path(self, number: Int) -> Path { "{@folder}/chunks/{number}" }
 fn Run.manifest_path(self) -> Path { "{@folder}/manifest" }
+fn Run.new_mark_path(self) -> Path { "{@folder}/.new" }
 
 fn read_if_there(path: Path) -> List<u8>? {
   io.read(path) catch io.Error { reason: :missing, .. } { none }
@@ -397,22 +403,6 @@ fn is_dead_end(problem: io.Error) -> Bool {
   problem.reason is :missing | :invalid | :denied | :not_folder
 }
 
-// Fails if another run is read through a link that leads into one of these.
-pub fn Store.check_not_shared(self, names: [RunName]) {
-  for other in run_names_in(@runs_folder()).map(name => @run(name)) {
-    if not other.is_link() or not other.has_folder() { continue }
-
-    for name in names.filter(name => name != other.name) {
-      is_shared = io.is_within(other.folder, @run(name).folder) catch problem {
-        if not is_dead_end(problem) { fail problem }
-        false
-      }
-
-      if is_shared { fail Problem.shares_folder(name, other.name) }
-    }
-  }
-}
-
 // True if the run's folder is a link, or is locked and has anything in it. An ingest makes it
 // before it has its turn, so an empty one doesn't count.
 pub fn Run.is_begun(self, is_locked: Bool) -> Bool {
@@ -478,12 +468,6 @@ pub fn Run.remove_empty_folders(self) {
 
   _ = io.remove_folder_if_empty(@chunks_folder())
   _ = io.remove_folder_if_empty(@folder)
-}
-
-// Fails if the run's folder is a link, which could lead to another run's. The runtime already
-// refuses a link that leads out of the folder from inside it.
-pub fn Run.check_not_linked(self) {
-  if @is_link() { fail Problem.linked_folder(@name) }
 }
 
 // Each level has a call of its own, which makes its name durable even if a killed ingest made it.

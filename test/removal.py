@@ -109,3 +109,23 @@ for link, target in [
     assert run("remove", "a") == b"removed a\n"
     assert os.listdir("store/runs") == ["b"] and os.listdir("outside") == ["chunks"]
     assert run("slice") == kept
+
+# A published run's link keeps each name that it needs, however it's written.
+os.rename("store/runs/b", "store/runs/moved")
+os.symlink("store", "alias")
+ingest("a")
+os.symlink("../moved", "store/runs/a/hop")
+for target in ["a/hop", "a/../moved", os.path.abspath("store/runs/a/hop"), os.path.abspath("alias/runs/a/hop")]:
+    os.symlink(target, "store/runs/b")
+    for COMMAND[1] in ["store", "alias"]:
+        for command in [["remove", "a"], ["remove", "moved"], ["ingest", "a.grid"]]:
+            ended = attempt(*command)
+            assert ended.returncode == 1 and b"run b is read through" in ended.stderr, ended
+    assert run("slice") == kept
+    os.remove("store/runs/b")
+
+# A link to the same name in another store blocks nothing.
+os.makedirs("outside/store/runs/a")
+os.symlink(os.path.abspath("outside/store/runs/a"), "store/runs/b")
+ingest("a")
+assert run("remove", "a") == b"removed a\n" and os.listdir("outside/store/runs") == ["a"]

@@ -1,0 +1,132 @@
+// Finds out what a link depends on, without reading through it.
+part of store
+
+const max_links = 40  // Linux takes a longer chain for a loop.
+
+// Follows the run's link a name at a time, and returns each folder and link that it passes in the
+// store. Returns none unless it leads to a folder in there. What's outside can't be looked at, so
+// that's taken to be plain folders.
+fn Store.route_to(self, run: Run) -> List<io.Stat>? {
+  var at: Text = io.real_path(@folder).trim_suffix("/")
+  home = "{at}/"
+  var ahead = names_last_first("runs/{run.name}"), passed = List<io.Stat>()
+  while ahead.pop() is some(name) {
+    at = if name == ".." { parent_of(at) } else { "{at}/{name}" }
+    if name == "runs" and not at.starts_with(home) and @has_runs_at(at) { at = "{home}runs" }
+
+    below = at.strip_prefix(home) else continue
+    step = try @folder.inside(below)
+    found = try io.stat_no_follow(step)
+    passed.push(found)
+    if found.kind == :folder { continue }
+    if found.kind != :link or passed.count(each => each.kind == :link) > max_links { return none }
+
+    target = system.decode_file_name(file_details.link_target(step))
+    ahead.append(names_last_first(target))
+    at = if target.starts_with("/") { "" } else { parent_of(at) }
+  }
+
+  if at.starts_with(home) { passed } else { none }
+}
+
+fn names_last_first(path: Str) -> List<Text> {
+  path.split('/').filter(name => name != "" and name != ".").map(name => "{name}").reversed()
+}
+
+fn parent_of(absolute: Str) -> Text { absolute.cut_last('/').0 }
+
+// A link may spell the store's path through another link, and slices that are given that spelling
+// follow it. The limits deny this look unless the path leads into the store.
+fn Store.has_runs_at(self, absolute: Str) -> Bool {
+  io.is_same_file(system.any_path(absolute), @runs_folder())
+}
+
+// The link of `run` reaches a folder in or through `name`.
+pub data Need { name: RunName, run: RunName }
+
+// Returns the other runs' needs for these names. It reads no run's files, which may be damaged.
+fn Store.needs(self, names: [RunName]) -> List<Need> {
+  var needs = List<Need>()
+  for other in @linked_runs() {
+    passed = @route_to(other) catch problem {
+      if not is_dead_end(problem) { fail problem }
+      none
+    }
+
+    steps = passed else continue
+    for name in names.filter(name => name != other.name) {
+      found = io.stat_no_follow(@run(name).folder) else continue
+      if steps.any(step => step.is_same_file(found)) { needs.push(Need { name, run: other.name }) }
+    }
+  }
+
+  needs
+}
+
+pub fn Store.published_need(self, names: [RunName]) -> Need? {
+  @needs(names).first_where(need => @is_published(need.run))
+}
+
+// A killed command may have left the run in just one of the two files.
+fn Store.is_published(self, name: RunName) -> Bool {
+  @read_published().find(name) is not none or @read_catalog().find(name) is not none
+}
+
+fn Store.linked_runs(self) -> List<Run> {
+  run_names_in(@runs_folder()).map(name => @run(name)).filter(run => run.is_link())
+}
+
+// Fails if another run is read through one of these names.
+pub fn Store.check_not_shared(self, names: [RunName]) {
+  if @published_need(names) is some(need) { fail Problem.shares_folder(need.name, need.run) }
+
+  // A run that has its manifest keeps the folder that it's in, even if it isn't published.
+  for other in @linked_runs().filter(run => run.has_folder()) {
+    for name in names.filter(name => name != other.name) {
+      is_shared = io.is_within(other.folder, @run(name).folder) catch problem {
+        if not is_dead_end(problem) { fail problem }
+        false
+      }
+
+      if is_shared { fail Problem.shares_folder(name, other.name) }
+    }
+  }
+}
+
+// Fails if the run's folder is a link, which could lead to another run's. The runtime already
+// refuses a link that leads out of the folder from inside it.
+pub fn Store.check_not_linked(self, run: Run) {
+  if not run.is_link() { return }
+
+  for need in @needs([run.name]) {
+    if @read_catalog().find(need.run) is not none {
+      fail Problem.would_overwrite(run.name, need.run)
+    }
+  }
+
+  fail Problem.linked_folder(run.name)
+}
+
+// A link that led nowhere may lead to the folder that an ingest has just made. That mustn't stop
+// the ingest, even if it's killed and run again, so it marks the folder as its own until it's done.
+pub fn Run.mark_new(self) {
+  claim never uses files except [io.open_to_write]
+  claim before io.open_to_write(path, _, _) { path == @new_mark_path() }
+
+  _ = io.open_to_write(@new_mark_path())
+}
+
+pub fn Run.is_new(self) -> Bool {
+  claim never uses files except [files.read, io.sync]
+
+  // A killed ingest may have cleared a mark that a power loss would bring back.
+  io.sync(@folder)
+  io.exists(@new_mark_path()) or io.list_names(@folder).is_empty()
+}
+
+pub fn Run.unmark_new(self) {
+  claim never uses files except [files.read, io.remove]
+  claim before io.remove(path, _) { path == @new_mark_path() }
+
+  if io.exists(@new_mark_path()) { io.remove(@new_mark_path()) }
+}
