@@ -1778,3 +1778,14 @@ test "an interrupted ingest ends the same, though a link that led nowhere now le
     expect run_command(ingest_a) == refused and files_in("s/runs/a") == files_in("fresh/runs/a")
   })
 }
+
+test "a folder that was never a store has no run in a folder of other files" with scenarios {
+  with_tool(() => {
+    write_file("proj/runs/exp1/results.txt", "my results\n")
+    write_file("proj/runs/half/chunks/0", "AAAA")
+    expect output_of("proj list --all") == "half unpublished\n"
+    expect run_command("proj remove exp1") == refusal("no run is named exp1")
+    expect output_of("proj remove half") == "removed half\n"
+    expect files_in("proj").keys() == ["runs/exp1/results.txt"]
+  })
+}
