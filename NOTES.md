@@ -72,9 +72,11 @@ of rule 13, for links.
 - A publish gives a store its missing ledger even if it then refuses its own run.
 - `recover` fails if the store's folder doesn't exist.
 - `list --all` counts a link in runs/, or a folder with a file or a link somewhere in it. It leaves
-  out empty folders, plain files in runs/ itself, and names that no run could have.
+  out empty folders, plain files in runs/ itself, and names that no run could have. README.md says
+  what else it leaves out where there's no catalog or ledger.
 - To `remove`, a name that was never published is unknown unless runs/ has a link of that name, or a
-  folder with something in it. So removing such a run twice exits with 1 the second time.
+  folder that counts as a run and has something in it. So removing such a run twice exits with 1 the
+  second time. An empty folder of that name is deleted all the same.
 - A prune also finishes any killed removal of a once published run, and prints it among its own. It
   leaves that run alone if its input has been ingested since.
 - A removal that's killed or fails may leave a run listed and whole that the ledger has as removed.

@@ -61,6 +61,11 @@ ingested, published and sliced meanwhile.
 A name that was ever published goes on refusing other input. To bring its run back, ingest its own
 input with the same `--tile`, and publish it. Any other name is free once its run is removed.
 
+Where there's neither a catalog nor a ledger, a folder in runs/ counts as a run only if it directly holds
+`manifest` or `chunks`. `list --all` leaves out any other, and `remove` refuses it. **The limit: that goes
+by names alone.** A folder of your own that has either name in it is removed with all that it holds, and
+an ingest puts those names there. Once a `catalog` or a `ledger` is beside runs/, every folder counts.
+
 - **On a completely full disk,** remove a run that was never published first, such as the one whose
   ingest failed. Removing any other needs room for a new catalog and ledger.
 - **Upgrade every copy of the program before the first removal.** Earlier versions' slices aren't
@@ -232,6 +237,7 @@ The proofs rest on those checks, and take two files with one checksum to be the 
   input. That a killed recover can be run again, and that an earlier version's store gets its ledger.
 - That a removal never cuts a slice short, follows no link and leaves no folder. That a killed one
   leaves each run whole or removed, and ends with the same files when it's run again.
+- That `remove` deletes nothing in a folder that doesn't count as a run.
 - That a name is refused just when a published run's link needs it. Generated chains of links are
   compared with what the disk does once that name is moved aside.
 - That commands which run at once act as if they took turns, a prune for each 500 runs.

@@ -19,11 +19,16 @@ pub fn remove(store: Store, name: RunName) {
   // It removes just this run, and deletes no file of it until it's off the list.
   claim before Store.remove_from_catalog(target, names, _) { target == store and names == [name] }
   claim before Run.delete(target, _) { target == store.run(name) and is_unlisted(store, target) }
+  claim before Run.delete_strays(target) {
+    target == store.run(name) and is_unlisted(store, target)
+  }
+
   claim if succeeds { Run.delete returned _ }
   claim never uses files except [
     files.read,
     take_turn,
     Store.remove_from_catalog,
+    Run.delete_strays,
     Run.delete,
     Run.remove_empty_folders,
     Store.unmark,
@@ -32,12 +37,16 @@ pub fn remove(store: Store, name: RunName) {
   run = store.run(name)
   (turns, records) = take_turn(store, [name])
   store.check_not_shared([name])
-  if store.read_published().reservation(name) is none and not run.is_begun(turns.has(name)) {
+  is_reserved = store.read_published().reservation(name) is not none
+  if not is_reserved and not (run.is_begun(turns.has(name)) and store.may_own(run)) {
     if turns.has(name) { run.remove_empty_folders() }
     fail Problem.unknown(name)
   }
 
   store.remove_from_catalog([name], records)
+
+  // With no records, only the manifest and chunks show that this is a run. So they have to go last.
+  if turns.has(name) and not store.has_records() { run.delete_strays() }
   run.delete(turns.has(name))
   store.unmark(name)
 }

@@ -310,3 +310,22 @@ test "a prune changes nothing if a name in a later batch is needed" {
   expect prune(Store("s"), 1, 1, _ => {}) fails Problem.shares_folder("x", "a")
   expect tree("s") == before
 }
+
+test "with no catalog or ledger, a link is still listed, and only the link goes" {
+  io.make_folders("s/runs/exp1")
+  io.save("s/runs/exp1/results.txt", "mine")
+  before = tree("s")
+  match each(0..3) {
+    0 => put_link("s/runs/b", "exp1")
+    1 => put_link("s/runs/b", "nowhere")
+    else => {
+      io.make_folders("s/runs/b")
+      put_link("s/runs/b/chunks", "../exp1")
+      put_link("s/runs/b/stray", "../exp1")
+    }
+  }
+
+  expect Store("s").unlisted_runs(catalog.Catalog {}) == ["b"]
+  remove(Store("s"), "b")
+  expect tree("s") == before
+}

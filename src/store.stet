@@ -366,7 +366,19 @@ fn save_record(path: Path, catalog: Catalog) {
 // Returns the runs that have files in the store but aren't in this catalog, in byte order.
 pub fn Store.unlisted_runs(self, catalog: Catalog) -> List<RunName> {
   listed = Set.of(catalog.entries.map(entry => entry.run))
-  run_names_in(@runs_folder()).filter(name => not listed.has(name) and @run(name).has_files())
+  run_names_in(@runs_folder())
+    .filter(name => not listed.has(name) and @run(name).has_files() and @may_own(@run(name)))
+}
+
+pub fn Store.has_records(self) -> Bool { io.exists(@catalog_path()) or io.exists(@ledger_path()) }
+
+// A folder with no catalog or ledger may never have been a store, so a folder in its runs/ counts
+// only if it looks like a run's.
+pub fn Store.may_own(self, run: Run) -> Bool {
+  @has_records()
+    or run.is_link()
+    or io.exists(run.manifest_path())
+    or io.exists(run.chunks_folder())
 }
 
 fn run_names_in(folder: Path) -> List<RunName> {
@@ -407,6 +419,20 @@ fn is_dead_end(problem: io.Error) -> Bool {
 // before it has its turn, so an empty one doesn't count.
 pub fn Run.is_begun(self, is_locked: Bool) -> Bool {
   @is_link() or (is_locked and not io.list_names(@folder).is_empty())
+}
+
+// Deletes what's beside the run's manifest and chunks, for good. It follows no link.
+pub fn Run.delete_strays(self) {
+  claim never uses files except [files.read, io.remove_tree, io.sync]
+
+  if @is_link() { return }
+  for name in io.list_names(@folder) {
+    if name != "manifest" and name != "chunks" {
+      io.remove_tree("{@folder}/{name}", durable: false)
+    }
+  }
+
+  io.sync(@folder)
 }
 
 // Deletes the run's folder once no slice holds it, and follows no link. If there was no folder to
