@@ -1845,3 +1845,14 @@ test "with no catalog or ledger, what an interrupted ingest or removal left can 
     expect files_in("s/runs").is_empty()
   })
 }
+
+test "an ingest mends a run that an interrupted copy left a folder in" with scenarios {
+  with_tool(() => {
+    publish_sample(Sample {})
+    before = files_in("s")
+    write_file("s/runs/a/chunks/.rsync-partial/0", "AA")
+    remove_file("s/runs/a/manifest")
+    expect output_of(ingest_a) == "ingested a: 0 chunks written, 4 kept\n"
+    expect files_in("s") == before
+  })
+}
