@@ -21,7 +21,7 @@ pub fn put_folder(at: Path) {
   io.save("{at}/stray", "stray")
 }
 
-pub type Found = folder | file(List<u8>) | link(List<u8>)
+pub type Found = folder | file(List<u8>) | link(List<u8>) | other
 
 // Returns all that's below a folder, and follows no link.
 pub fn tree(folder: Path) -> Map<Text, Found> {
@@ -30,7 +30,8 @@ pub fn tree(folder: Path) -> Map<Text, Found> {
     found[entry.name] = match entry.stat.kind {
       :folder => :folder
       :link => :link(file_details.link_target(entry.path))
-      else => :file(io.read(entry.path))
+      :file => :file(io.read(entry.path))
+      else => :other
     }
   }
 

@@ -1,7 +1,7 @@
 import file_details
 import io
 import system { FakeDisk }
-import ./by_hand { put_link, tree }
+import ./by_hand { put_file, put_folder, put_link, tree }
 import ./grids { RunName }
 import ./publish
 import ./samples { Sample }
@@ -57,4 +57,65 @@ test "an ingest refuses a folder that a published run was moved to and is linked
   before = tree("s")
   expect ingest_sample("x", 100) fails Problem.would_overwrite("x", "a")
   expect tree("s") == before
+}
+
+table Spot    | path: Str {
+  manifest    | "manifest"
+  chunks      | "chunks"
+  first_chunk | "chunks/0"
+  last_chunk  | "chunks/3"
+  extra_chunk | "chunks/4"
+  stray       | "chunks/.stray"
+}
+
+table Target   | path: Str {
+  nowhere      | "nowhere"
+  own_folder   | "."
+  above        | ".."
+  first_chunk  | "0"
+  second_chunk | "1"
+  stray        | ".stray"
+  other_run    | "/here/s/runs/b/chunks"
+  other_chunk  | "/here/s/runs/b/chunks/0"
+  outside      | "/here/in.grid"
+}
+
+type Obstacle = nothing | file | folder | pipe | link(Target)
+type Obstacles = List<(Spot, Obstacle)> where it.size <= 4
+
+fn put_in_the_way(spot: Spot, obstacle: Obstacle) {
+  is_among_chunks = spot.path.starts_with("chunks/")
+  if is_among_chunks and io.stat_no_follow("s/runs/a/chunks")?.kind != :folder { return }
+
+  at = system.any_path("s/runs/a/{spot.path}")
+  io.remove_tree(at)
+  match obstacle {
+    :nothing => {}
+    :file => put_file(at, "junk")
+    :folder => put_folder(at)
+    :pipe => file_details.make_pipe(at, 0o666)
+    :link(target) => put_link(at, system.any_path(target.path))
+  }
+}
+
+test "whatever is in the way, an ingest keeps the intact chunks and ends with the run's files" (
+  obstacles: Obstacles,
+  is_published: Bool,
+) {
+  ingest_sample("b", 100)
+  ingest_sample("a", 0)
+  if is_published { publish.publish(Store("s"), "a") }
+  healthy = tree("s")
+  for (spot, obstacle) in obstacles { put_in_the_way(spot, obstacle) }
+  before = tree("s")
+  if is_published {
+    expect ingest_sample("a", 200) fails Problem.already_published("a")
+    expect tree("s") == before
+  }
+
+  kept =
+    healthy.count((path, found) => path.starts_with("runs/a/chunks/") and before.get(path) == found)
+  io.save("in.grid", Sample {}.file())
+  expect ingest(Store("s"), run_files.open("in.grid"), 2) == Summary { written: 4 - kept, kept }
+  expect tree("s") == healthy and io.read("in.grid") == Sample {}.file()
 }
