@@ -43,6 +43,10 @@ of rule 13, for links.
   folder by hand, unless that run is published and linked to it.
 - An ingest goes ahead in an empty folder, or one that it made, even if a published run's link now
   reaches that folder. Once it has finished, the link blocks that name like any other.
+- An ingest clears any stray in chunks/, and whatever is in the way of chunks/, a chunk or the manifest.
+  It leaves other names in the run's folder alone.
+- A chunk that reads right through a link counts as kept. The link gives way to a copy, unless it's just
+  the name of an intact chunk. A link in place of chunks/ stays if it leads to a folder inside the run's.
 - A manifest that lists more or fewer chunks than its grid has counts as damaged.
 - Publishing a listed run again checks its chunks, and doesn't change which run is the latest.
 - An ingest, a publish or a removal waits for any other that's working on the same run.

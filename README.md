@@ -108,10 +108,11 @@ Coordinates have at most six decimal places, and needn't be evenly spaced or cov
     removing/NAME        an empty file, while a removal has yet to delete the run's files
 
 Every file is written whole, synced and then renamed. An ingest works out each chunk's checksum from
-its input, writes the chunks that don't match, and saves the manifest last. A publish checks every
-chunk, syncs the run's files in case they were copied in by hand, and then replaces the ledger and the
-catalog, in that order. A removal replaces them in the same way before it deletes anything. A slice
-takes a shared lock on its run's chunks/, which needs no write access and holds up only a removal.
+its input, clears whatever is in the way, writes the chunks that don't match, and saves the manifest
+last. Of a link, only the link goes. A publish checks every chunk, syncs the run's files in case they
+were copied in by hand, and then replaces the ledger and the catalog, in that order. A removal
+replaces them in the same way before it deletes anything. A slice takes a shared lock on its run's
+chunks/, which needs no write access and holds up only a removal.
 Readers follow the checksums down from the catalog. Those are 64-bit xxHash, which finds accidents
 but not tampering.
 
@@ -171,12 +172,14 @@ where a point belongs.
 **Proved of an ingest:**
 - Its manifest lists the checksum of every chunk of the input's grid, provided that the input doesn't
   change meanwhile. Each point's value is in its chunk, and no two chunks have the same number.
-- It writes a chunk only if it found that chunk's file missing or with the wrong checksum. When it
-  clears stray files out of chunks/, it deletes none of the run's chunks.
+- It writes a chunk from its input only if it found that chunk's file missing or with the wrong
+  checksum. When it clears strays out of chunks/, it deletes none of the run's chunks. It clears away
+  what has a chunk's name or the manifest's only if that isn't a plain file. That it clears chunks/
+  itself only if that's no folder is only tested.
 - It saves the manifest only after each chunk was found intact or was saved, and the folders were
   synced. A manifest that's saved reads back the same.
 - If the catalog or the ledger has the run, even as removed, only input with the recorded checksum can
-  change a file in the run's folder. Even that input never removes the manifest.
+  change a file in the run's folder. Even that input never removes a manifest that's a plain file.
 
 **Proved of the catalog and the ledger:**
 - Reading a catalog that's damaged or unreadable gives an error, and never an empty list. So does
@@ -230,6 +233,8 @@ The proofs rest on those checks, and take two files with one checksum to be the 
 - That an interrupted ingest ends with the same files when it's run again, and that a published run
   survives. A simulation tries kills, power losses and a failing disk at their file operations, and
   test/large.py kills the real program.
+- That an ingest mends a run whatever is in its way. Files, folders, pipes and links are drawn in place
+  of each part.
 - That published runs keep their values and their order from one command to the next, whatever happens
   to the catalog. Generated histories of removals, losses, backups and recovers are compared with a
   model, and so is `list --all`.

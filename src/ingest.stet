@@ -31,6 +31,7 @@ pub fn ingest(store: Store, input: RunFile, side: Side) -> Summary {
     Run.is_new,
     Run.mark_new,
     Run.unmark_new,
+    Run.make_way_for_folder,
     Run.remove_manifest,
     Run.remove_empty_folders,
     complete_run,
@@ -39,6 +40,7 @@ pub fn ingest(store: Store, input: RunFile, side: Side) -> Summary {
   claim before Run.remove_manifest(target) { is_unpublished(store, target) }
   claim before complete_run(target, listed, _) { may_write(store, target, listed) }
   claim before Run.mark_new(target) { is_accepted(store, target, input) }
+  claim before Run.make_way_for_folder(target) { is_accepted(store, target, input) }
   claim before Run.unmark_new(target) { is_accepted(store, target, input) }
 
   store.check_catalog()
@@ -63,6 +65,7 @@ pub fn ingest(store: Store, input: RunFile, side: Side) -> Summary {
   }
 
   if needed is not none { run.mark_new() }
+  run.make_way_for_folder()
   store.make_folders(run)
 
   // From here on, an earlier input with this name can't be published by mistake.
@@ -83,11 +86,13 @@ fn complete_run(run: Run, manifest: Manifest, input: RunFile) -> Summary {
 
   claim never uses files except [
     files.read,
+    Run.make_way_for_files,
     complete_band,
     Run.remove_leftovers,
     Run.sync_names,
     Run.save_manifest,
   ]
+  claim before Run.make_way_for_files(target, listed) { target == run and listed == manifest }
   claim before complete_band(target, listed, _, _) { target == run and listed == manifest }
   claim before Run.remove_leftovers(target, listed) { target == run and listed == manifest }
 
@@ -102,6 +107,7 @@ fn complete_run(run: Run, manifest: Manifest, input: RunFile) -> Summary {
 
   claim if succeeds { Run.save_manifest returned _ }
 
+  run.make_way_for_files(manifest)
   bands = manifest.tiling().bands()
   written = tasks.map(bands, bands_at_once, band => complete_band(run, manifest, input, band)).sum()
 

@@ -119,3 +119,27 @@ test "whatever is in the way, an ingest keeps the intact chunks and ends with th
   expect ingest(Store("s"), run_files.open("in.grid"), 2) == Summary { written: 4 - kept, kept }
   expect tree("s") == healthy and io.read("in.grid") == Sample {}.file()
 }
+
+test "a chunk that's read through a link is kept, though what it leads to is cleared or rewritten" {
+  ingest_sample("a", 0)
+  publish.publish(Store("s"), "a")
+  healthy = tree("s")
+  (target, written) = each((".copy", 0), ("stray/3", 0), ("0", 1))
+  io.make_folders("s/runs/a/chunks/stray")
+  io.rename("s/runs/a/chunks/3", system.any_path("s/runs/a/chunks/{target}"))
+  put_link("s/runs/a/chunks/3", system.any_path(target))
+  expect ingest(Store("s"), run_files.open("in.grid"), 2) == Summary { written, kept: 4 - written }
+  expect tree("s") == healthy
+}
+
+test "links that work, and that an ingest won't break, stay as they are" {
+  file = Sample { hours: [0, 6], latitudes: [0], longitudes: [0] }.file()
+  io.save("in.grid", concat([file[..file.size - 8], "AAAAAAAA"]))
+  _ = ingest(Store("s"), run_files.open("in.grid"), 2)
+  put_link("s/runs/a/chunks/1", "0")
+  io.rename("s/runs/a/chunks", "s/runs/a/moved")
+  put_link("s/runs/a/chunks", "moved")
+  before = tree("s")
+  expect ingest(Store("s"), run_files.open("in.grid"), 2) == Summary { written: 0, kept: 2 }
+  expect tree("s") == before
+}

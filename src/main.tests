@@ -1856,3 +1856,27 @@ test "an ingest mends a run that an interrupted copy left a folder in" with scen
     expect files_in("s") == before
   })
 }
+
+test "an ingest that's interrupted as it clears its way does no harm, and ends the same"
+    with scenarios {
+  set_time_limit(120s)
+  with_tool(() => {
+    publish_sample(tiny("a", 0))
+    (before, slice) = (files_in("s"), output_of("s slice"))
+    is_whole = each(true, false)
+    delete_by_hand("s/runs/a")
+    write_file("s/runs/a/manifest", before["runs/a/manifest"])
+    if is_whole {
+      write_file("s/runs/a/chunks/.partial/0", before["runs/a/chunks/0"])
+      link_by_hand("s/runs/a/chunks/0", ".partial/0")
+    } else {
+      write_file("s/runs/a/{each("chunks", "chunks/0/0")}", "junk")
+    }
+
+    simulate(() => { _ = run_command(ingest_a) })
+    if is_whole { expect output_of("s slice") == slice }
+    _ = output_of(ingest_a)
+    power_loss()
+    expect files_in("s") == before
+  })
+}

@@ -28,6 +28,16 @@ expect_exit 0 deep/store publish a
 expect_exit 0 deep/store slice --lon 90:-180
 expect_output run,variable,hour,level,latitude,longitude,value a,t,0,850,0,90,1 a,t,0,850,0,-180,1
 
+# An ingest clears what's in its way. Of a link, only the link goes.
+echo mine > mine
+rm deep/store/runs/a/manifest deep/store/runs/a/chunks/0
+mkdir -p deep/store/runs/a/manifest/stray deep/store/runs/a/chunks/.rsync-partial/stray
+ln -s "$PWD/mine" deep/store/runs/a/chunks/0
+expect_exit 0 deep/store ingest a.grid --tile 2
+expect_output 'ingested a: 1 chunks written, 1 kept'
+[ ! -s err ]
+[ "$(cat mine)" = mine ]
+
 rm deep/store/catalog
 expect_exit 1 deep/store list
 grep -q recover err
