@@ -1880,3 +1880,10 @@ test "an ingest that's interrupted as it clears its way does no harm, and ends t
     expect files_in("s") == before
   })
 }
+
+test "a store's path may end in /." with scenarios {
+  with_tool(() => {
+    _ = output_of("s/. ingest a.grid")
+    expect output_of("s/. publish a") == "published a\n"
+  })
+}
