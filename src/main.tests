@@ -1887,3 +1887,52 @@ test "a store's path may end in /." with scenarios {
     expect output_of("s/. publish a") == "published a\n"
   })
 }
+
+table Ending | text: Str {
+  dot        | "/."
+  two_dots   | "/./."
+  slash_dot  | "//."
+}
+
+const every_command: List<Text> = [
+  "list",
+  "recover",
+  "remove a",
+  "prune --keep 1",
+  "ingest b.grid",
+  "publish b",
+  "ingest a.grid",
+  "list --all",
+  "publish a",
+  "slice",
+  "prune --keep 1 --dry-run",
+  "prune --keep 1",
+  "recover",
+  "remove a",
+]
+
+// The first few find no store, so their errors have its path.
+test "every command answers for a path that ends in /. as it does without that" with scenarios {
+  (store, ending) = (each("s", "deep/s", "/here/s", "."), each(Ending.all))
+  with_tool(() => {
+    write_file("b.grid", tiny("b", 100).file())
+    plain = every_command.map(command => run_command("{store} {command}"))
+    for name in ["s", "deep", "runs", "removing", "catalog", "ledger"] {
+      delete_by_hand("./{name}")
+    }
+
+    expect every_command.map(command => run_command("{store}{ending.text} {command}")) == plain
+  })
+}
+
+test "commands take turns, whether or not the store's path ends in /." with scenarios {
+  set_time_limit(120s)
+  (first, second) = each(("s/. publish b", "s remove a"), ("s remove a", "s/. publish b"))
+  with_tool(() => {
+    publish_sample(tiny("a", 0))
+    write_file("b.grid", tiny("b", 100).file())
+    _ = output_of("s ingest b.grid")
+    check_concurrent(first, second)
+    expect run_command("s/. recover").exit_code == 0
+  })
+}
