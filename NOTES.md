@@ -74,6 +74,8 @@ of rule 13, for links.
   `recover`. A missing ledger stops nothing. The next publish, recover or removal of a once
   published run writes it again.
 - A publish gives a store its missing ledger even if it then refuses its own run.
+- A store's path that ends in `/.` is taken without that, even in errors, and even if the folder is
+  yet to be made.
 - `recover` fails if the store's folder doesn't exist.
 - `list --all` counts a link in runs/, or a folder with a file or a link somewhere in it. It leaves
   out empty folders, plain files in runs/ itself, and names that no run could have. README.md says

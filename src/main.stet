@@ -103,8 +103,22 @@ fn SliceOptions.query(self) -> Query {
   }
 }
 
+// Drops a last "/." from the path. A Path would take that for a limit on the names added after it.
+fn store_folder(given: cli.File) -> Path {
+  if not given.text().ends_with("/.") { return given.path() }
+
+  var names = given.setting().split_settings("/")
+  while names.size > 1 and names.last() is some(name) and (name == "." or name == "") {
+    _ = names.pop()
+  }
+
+  var folder = names[0]
+  for name in names[1..] { folder = "{folder}/{name}" }
+  if folder.is_empty() { "{given.setting()}/" } else { "{folder}" }
+}
+
 fn run(options: Options) {
-  store = Store(options.store.path())
+  store = Store(store_folder(options.store))
   match options.command {
     :ingest(file, how) => {
       input = run_files.open(file.path())

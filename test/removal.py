@@ -1,5 +1,6 @@
 #!/usr/bin/env python3
 """Removes runs with the built program, beside real pipes, locks, links and kills."""
+import fcntl
 import json
 import os
 import subprocess
@@ -129,3 +130,13 @@ os.makedirs("outside/store/runs/a")
 os.symlink(os.path.abspath("outside/store/runs/a"), "store/runs/b")
 ingest("a")
 assert run("remove", "a") == b"removed a\n" and os.listdir("outside/store/runs") == ["a"]
+
+# A path that ends in /. takes the same lock as the plain one.
+lock = os.open("store", os.O_RDONLY)
+fcntl.flock(lock, fcntl.LOCK_EX)
+COMMAND[1] = os.path.abspath("store") + "/."
+with start("remove", "b") as waiting:
+    time.sleep(0.2)
+    assert waiting.poll() is None
+    os.close(lock)
+    assert waiting.stdout.read() == b"removed b\n"
