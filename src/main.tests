@@ -1936,3 +1936,52 @@ test "commands take turns, whether or not the store's path ends in /." with scen
     expect run_command("s/. recover").exit_code == 0
   })
 }
+
+// Writes a run of two chunks, byte for byte as the ticket has it.
+fn write_ticket_run(run: Str, hour: Str, chunks: [Str], checksums: Str, seal: Str) {
+  for number, chunk in chunks { write_file("s/runs/{run}/chunks/{number}", chunk) }
+  write_file("s/runs/{run}/manifest", concat([
+    "{seal}\n\{\"grid\":\{\"run\":\"{run}\",\"issued\":\"2027-01-07T{hour}:00:00.000Z\",",
+    `"variables":["t"],"hours":[0.000000,1.000000],"levels":[850.000000],"latitudes":[0.000000],`,
+    "\"longitudes\":[0.000000]},\"side\":256,\"checksums\":[{checksums}]}",
+  ]))
+}
+
+fn write_ticket_input(run: Str, hour: Str, values: Str) {
+  write_file("{run}.grid", concat([
+    "\{\"run\":\"{run}\",\"issued\":\"2027-01-07T{hour}:00:00Z\",",
+    `"variables":["t"],"hours":[0,1],"levels":[850],"latitudes":[0],"longitudes":[0]}`,
+    "\n{values}",
+  ]))
+}
+
+const catalog_of_three = concat([
+  "c84ac25ca394656b\n",
+  `{"entries":[`,
+  `{"run":"early","issued":"2027-01-07T00:00:00.000Z","fingerprint":16890462875242213753},`,
+  `{"run":"morning","issued":"2027-01-07T06:00:00.000Z","fingerprint":13039218434529993702},`,
+  `{"run":"noon","issued":"2027-01-07T12:00:00.000Z","fingerprint":11453571317233505146}]}`,
+])
+
+test "the cases of the ticket for pruning and mending a damaged store" with scenarios {
+  (a, b, c) = ("14934136162678488695", "10109141728626873236", "54065402187114691")
+  with_tool(() => {
+    for name in ["catalog", "ledger"] { write_file("s/{name}", catalog_of_three) }
+    write_ticket_run("early", "00", ["AAAA", "BBBB"], "{a},{b}", "ea66fa7edabc3179")
+    write_ticket_run("morning", "06", ["BBBB", "CCCC"], "{b},{c}", "b4f49c14dae2a3e6")
+    write_ticket_run("noon", "12", ["CCCC", "XXXX"], "{c},{a}", "9ef3426ded4e537a")
+    expect run_command("s prune --keep 1") == no_whole_run("noon")
+    expect run_command("s prune --keep 1 --dry-run") == no_whole_run("noon")
+    expect output_of("s prune --keep 2") == "removed early\n"
+
+    write_ticket_input("noon", "12", "CCCCAAAA")
+    write_file("s/runs/noon/manifest", "cut short")
+    write_file("s/runs/noon/chunks/.rsync-partial/1", "AA")
+    expect output_of("s ingest noon.grid") == "ingested noon: 1 chunks written, 1 kept\n"
+    expect output_of("s/. prune --keep 1") == "removed morning\n"
+
+    write_ticket_input("early", "00", "AAAABBBB")
+    write_file("fresh/runs/early/chunks", "not a folder")
+    expect output_of("fresh ingest early.grid") == "ingested early: 2 chunks written, 0 kept\n"
+  })
+}
