@@ -12,7 +12,8 @@ fn Store.route_to(self, run: Run) -> List<io.Stat>? {
   var ahead = names_last_first("runs/{run.name}"), passed = List<io.Stat>()
   while ahead.pop() is some(name) {
     at = if name == ".." { parent_of(at) } else { "{at}/{name}" }
-    if name == "runs" and not at.starts_with(home) and @has_runs_at(at) { at = "{home}runs" }
+    is_aside = not at.starts_with(home) and not home.starts_with("{at}/")
+    if is_aside and name == "runs" and @has_runs_at(at) { at = "{home}runs" }
 
     below = at.strip_prefix(home) else continue
     step = try @folder.inside(below)
@@ -38,7 +39,10 @@ fn parent_of(absolute: Str) -> Text { absolute.cut_last('/').0 }
 // A link may spell the store's path through another link, and slices that are given that spelling
 // follow it. The limits deny this look unless the path leads into the store.
 fn Store.has_runs_at(self, absolute: Str) -> Bool {
-  io.is_same_file(system.any_path(absolute), @runs_folder())
+  io.is_same_file(system.any_path(absolute), @runs_folder()) catch problem {
+    if not is_dead_end(problem) { fail problem }
+    false
+  }
 }
 
 // The link of `run` reaches a folder in or through `name`.

@@ -9,6 +9,10 @@ from concurrent.futures import ThreadPoolExecutor
 
 COMMAND = [os.environ["PROGRAM"], "store"]
 
+# A folder above the store has the name of one inside it, which an absolute link mustn't mix up.
+os.mkdir("runs")
+os.chdir("runs")
+
 
 def attempt(*arguments):
     return subprocess.run([*COMMAND, *arguments], capture_output=True, timeout=60)
