@@ -64,6 +64,7 @@ table Spot    | path: Str {
   chunks      | "chunks"
   first_chunk | "chunks/0"
   last_chunk  | "chunks/3"
+  look_alike  | "chunks/01"
   extra_chunk | "chunks/4"
   stray       | "chunks/.stray"
 }
@@ -73,6 +74,7 @@ table Target   | path: Str {
   own_folder   | "."
   above        | ".."
   first_chunk  | "0"
+  look_alike   | "01"
   second_chunk | "1"
   stray        | ".stray"
   other_run    | "/here/s/runs/b/chunks"
@@ -142,4 +144,12 @@ test "links that work, and that an ingest won't break, stay as they are" {
   before = tree("s")
   expect ingest(Store("s"), run_files.open("in.grid"), 2) == Summary { written: 0, kept: 2 }
   expect tree("s") == before
+}
+
+test "a name that only reads as a chunk's number is a stray" {
+  ingest_sample("a", 0)
+  healthy = tree("s")
+  put_folder("s/runs/a/chunks/00")
+  ingest_sample("a", 0)
+  expect tree("s") == healthy
 }

@@ -627,7 +627,7 @@ pub fn Run.make_way_for_files(self, manifest: Manifest) {
 
 fn chunk_named(manifest: Manifest, name: Str) -> Int? {
   number = try name.parse_digits(10)
-  if number < manifest.checksums.size { Int(number) } else { none }
+  if number < manifest.checksums.size and name == "{number}" { Int(number) } else { none }
 }
 
 // True if the chunk's link names an intact chunk with the same values. An ingest may change or
