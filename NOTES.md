@@ -1,7 +1,9 @@
 # Notes
 
 ## Open questions
-None.
+- A published run's link may lead nowhere until an ingest makes the folder that it names. Should it then
+  block that ingest if it's killed and run again? I chose no, to keep rule 4. So an ingest goes ahead in
+  an empty folder, or in one that it made and hasn't finished. After that the link blocks the name.
 
 ## Rules that must always hold
 1. I never see a run until it's published, and it's never published until every chunk is safely on
@@ -41,8 +43,6 @@ of rule 13, for links.
 - The store's folder may be a link, but an ingest refuses a run whose own folder is one, and no
   command follows a link out of the store. An ingest replaces another run that was moved into its
   folder by hand, unless that run is published and linked to it.
-- An ingest goes ahead in an empty folder, or one that it made, even if a published run's link now
-  reaches that folder. Once it has finished, the link blocks that name like any other.
 - An ingest clears any stray in chunks/, and whatever is in the way of chunks/, a chunk or the manifest.
   It leaves other names in the run's folder alone.
 - A chunk that reads right through a link counts as kept. The link gives way to a copy, unless it's just

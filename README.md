@@ -78,9 +78,9 @@ If a published run's folder in runs/ is a link that reaches a folder in or throu
 A link that leads nowhere blocks nothing, and removing the linked run deletes just its link.
 
 **The limit: no command looks outside the store.** A link that ends out there counts as leading nowhere.
-So does one that another link out there leads straight to a run's folder, which no slice can follow
-either. And these refusals begin when the run is published, so don't publish it while a name that it
-needs is being ingested or removed.
+So does one that comes back through an outside link to a folder below runs/. No slice can follow
+either. These refusals begin when the run is published, so don't publish it while a name that it needs
+is being ingested or removed.
 
 ## Run files
 
@@ -118,7 +118,7 @@ but not tampering.
 
 On a four-core machine, a 5 GB run (1,200 quarter-degree global fields) took 10 s and 41 MB of
 memory to ingest, and 1 s to publish. With the files cached, one point at every hour and level took
-0.13 s. Removing a 2.8 GB run took 3 s.
+0.13 s, and a prune took 1.3 s to check the run. Removing a 2.8 GB run took 3 s.
 
 ## If the catalog is lost
 
@@ -173,9 +173,9 @@ where a point belongs.
 - Its manifest lists the checksum of every chunk of the input's grid, provided that the input doesn't
   change meanwhile. Each point's value is in its chunk, and no two chunks have the same number.
 - It writes a chunk from its input only if it found that chunk's file missing or with the wrong
-  checksum. When it clears strays out of chunks/, it deletes none of the run's chunks. It clears away
-  what has a chunk's name or the manifest's only if that isn't a plain file. That it clears chunks/
-  itself only if that's no folder is only tested.
+  checksum. When it clears strays out of chunks/, it deletes none of the run's chunks. When it clears
+  the way for a chunk or the manifest, it leaves a plain file of that name alone. What it clears in
+  place of chunks/ itself is only tested.
 - It saves the manifest only after each chunk was found intact or was saved, and the folders were
   synced. A manifest that's saved reads back the same.
 - If the catalog or the ledger has the run, even as removed, only input with the recorded checksum can
@@ -242,9 +242,9 @@ The proofs rest on those checks, and take two files with one checksum to be the 
   input. That a killed recover can be run again, and that an earlier version's store gets its ledger.
 - That a removal never cuts a slice short, follows no link and leaves no folder. That a killed one
   leaves each run whole or removed, and ends with the same files when it's run again.
-- That `remove` deletes nothing in a folder that doesn't count as a run.
+- That `remove` deletes no file in a folder that doesn't count as a run.
 - That a name is refused just when a published run's link needs it. Generated chains of links are
   compared with what the disk does once that name is moved aside.
 - That commands which run at once act as if they took turns, a prune for each 500 runs.
-  An ingest and a publish are proved to take the run's lock, but not to keep it. The other locks
-  are only tested.
+  A dry run may see a removal half done. An ingest and a publish are proved to take the run's lock,
+  but not to keep it. The other locks are only tested.
