@@ -19,7 +19,10 @@ pub fn ingest(store: Store, input: RunFile, side: Side) -> Summary {
       and every values: List<u8> { not input.holds(values) or listed.describes(values) }
   }
 
-  claim before complete_run(target, _, _) { Store.make_folders(store, target) returned _ }
+  claim before complete_run(target, _, _) {
+    Store.make_folders(store, target) returned _ and Run.make_chunks_folder(target) returned _
+  }
+
   claim if succeeds { complete_run returned _ }
 
   // Other input changes no file of a published run. The lock keeps out a publish meanwhile.
@@ -31,7 +34,7 @@ pub fn ingest(store: Store, input: RunFile, side: Side) -> Summary {
     Run.is_new,
     Run.mark_new,
     Run.unmark_new,
-    Run.make_way_for_folder,
+    Run.make_chunks_folder,
     Run.remove_manifest,
     Run.remove_empty_folders,
     complete_run,
@@ -40,13 +43,14 @@ pub fn ingest(store: Store, input: RunFile, side: Side) -> Summary {
   claim before Run.remove_manifest(target) { is_unpublished(store, target) }
   claim before complete_run(target, listed, _) { may_write(store, target, listed) }
   claim before Run.mark_new(target) { is_accepted(store, target, input) }
-  claim before Run.make_way_for_folder(target) { is_accepted(store, target, input) }
+  claim before Run.make_chunks_folder(target) { is_accepted(store, target, input) }
   claim before Run.unmark_new(target) { is_accepted(store, target, input) }
 
   store.check_catalog()
   run = store.run(input.grid.run)
   store.check_not_linked(run)
   _lock = store.make_and_lock(run)
+  store.make_folders(run)
   catalog = store.read_published()
   needed = store.published_need([run.name])
   if needed is some(need) and not run.is_new() { fail Problem.would_overwrite(run.name, need.run) }
@@ -65,8 +69,7 @@ pub fn ingest(store: Store, input: RunFile, side: Side) -> Summary {
   }
 
   if needed is not none { run.mark_new() }
-  run.make_way_for_folder()
-  store.make_folders(run)
+  run.make_chunks_folder()
 
   // From here on, an earlier input with this name can't be published by mistake.
   if accepted is none { run.remove_manifest() }
@@ -86,13 +89,13 @@ fn complete_run(run: Run, manifest: Manifest, input: RunFile) -> Summary {
 
   claim never uses files except [
     files.read,
-    Run.make_way_for_files,
+    Run.make_way,
     complete_band,
     Run.remove_leftovers,
     Run.sync_names,
     Run.save_manifest,
   ]
-  claim before Run.make_way_for_files(target, listed) { target == run and listed == manifest }
+  claim before Run.make_way(target, listed) { target == run and listed == manifest }
   claim before complete_band(target, listed, _, _) { target == run and listed == manifest }
   claim before Run.remove_leftovers(target, listed) { target == run and listed == manifest }
 
@@ -107,7 +110,7 @@ fn complete_run(run: Run, manifest: Manifest, input: RunFile) -> Summary {
 
   claim if succeeds { Run.save_manifest returned _ }
 
-  run.make_way_for_files(manifest)
+  run.make_way(manifest)
   bands = manifest.tiling().bands()
   written = tasks.map(bands, bands_at_once, band => complete_band(run, manifest, input, band)).sum()
 

@@ -498,19 +498,31 @@ pub fn Run.remove_empty_folders(self) {
 }
 
 // Each level has a call of its own, which makes its name durable even if a killed ingest made it.
+// That also syncs a ledger that a killed publish left, so an ingest is never refused by one that a
+// power loss could take back.
 pub fn Store.make_folders(self, run: Run) {
   claim never uses files except [io.make_folders]
   claim if succeeds {
-    is_made(@folder)
-      and is_made(@runs_folder())
-      and is_made(run.folder)
-      and is_made(run.chunks_folder())
+    is_made(@folder) and is_made(@runs_folder()) and is_made(run.folder)
   }
 
   io.make_folders(@folder)
   io.make_folders(@runs_folder())
   io.make_folders(run.folder)
-  io.make_folders(run.chunks_folder())
+}
+
+// It first removes whatever has that name and can't serve as the folder.
+pub fn Run.make_chunks_folder(self) {
+  claim never uses files except [files.read, io.remove, io.make_folders]
+  claim before io.remove(path, _) { path == @chunks_folder() }
+  claim if succeeds { is_made(@chunks_folder()) }
+
+  folder = @chunks_folder()
+  if io.exists(folder) and (@leads_to(folder) != :folder or io.is_same_file(folder, @folder)) {
+    io.remove(folder)
+  }
+
+  io.make_folders(folder)
 }
 
 spec fn is_made(folder: Path) -> Bool { io.make_folders(folder, durable: true) returned _ }
@@ -602,19 +614,8 @@ pub fn Run.save_chunk(self, manifest: Manifest, number: Int, chunk: [u8]) {
   io.save(@chunk_path(number), chunk)
 }
 
-// Removes what has the name of the folder of chunks, unless it can serve as that.
-pub fn Run.make_way_for_folder(self) {
-  claim never uses files except [files.read, io.remove]
-  claim before io.remove(path, _) { path == @chunks_folder() }
-
-  if not io.exists(@chunks_folder()) { return }
-  if @leads_to(@chunks_folder()) != :folder or io.is_same_file(@chunks_folder(), @folder) {
-    io.remove(@chunks_folder())
-  }
-}
-
 // Clears whatever would stop the manifest or one of its chunks from being read or saved.
-pub fn Run.make_way_for_files(self, manifest: Manifest) {
+pub fn Run.make_way(self, manifest: Manifest) {
   claim never uses files except [files.read, Run.make_plain]
 
   @make_plain(@manifest_path())
