@@ -216,16 +216,19 @@ fn move_a(places: [Place]) {
 }
 
 // The disk itself follows the links here, since this path has no name from data.
-fn a_has_a_folder() -> Bool {
-  (io.stat("s/runs/a") catch _ { none })?.kind == :folder
+fn reaches_a_folder(run: Str) -> Bool {
+  (io.stat(system.any_path("s/runs/{run}")) catch _ { none })?.kind == :folder
 }
 
-fn a_needs(name: RunName) -> Bool {
-  if not a_has_a_folder() { return false }
+// Returns the first other run that loses its folder when this name is moved aside. A neighbor that
+// was replaced by one of the links is still published, so it counts too.
+fn run_that_needs(name: RunName) -> RunName? {
+  runs: List<RunName> = ["a", "x", "y", "z"]
+  others = runs.filter(run => run != name and reaches_a_folder(run))
   io.rename("s/runs/{name}", "aside")
-  is_needed = not a_has_a_folder()
+  found: RunName? = others.first_where(run => not reaches_a_folder(run))
   io.rename("aside", "s/runs/{name}")
-  is_needed
+  found
 }
 
 type Command = ingest | remove | prune | dry_run
@@ -243,7 +246,7 @@ test "a name is refused just when a published run's link needs it, and then noth
   move_a(places)
   io.save("in.grid", Sample { run: name }.file())
 
-  (is_needed, before) = (a_needs(name), tree("s"))
+  (needy, before) = (run_that_needs(name), tree("s"))
   refusal: Problem? = {
     match command {
       :ingest => _ = ingest.ingest(Store("s"), run_files.open("in.grid"), 2)
@@ -257,15 +260,25 @@ test "a name is refused just when a published run's link needs it, and then noth
     problem
   }
 
-  if is_needed and command is :ingest {
-    expect refusal == :would_overwrite(name, "a") and tree("s") == before
-  } else if is_needed {
-    expect refusal == :shares_folder(name, "a") and tree("s") == before
+  if needy is some(run) and command is :ingest {
+    expect refusal == :would_overwrite(name, run) and tree("s") == before
+  } else if needy is some(run) {
+    expect refusal == :shares_folder(name, run) and tree("s") == before
   } else if command is :ingest and before["runs/{name}"] is :link(_) {
     expect refusal == :linked_folder(name)
   } else {
     expect refusal is none
   }
+}
+
+test "a run's link counts even if it was made for another run, whose own link loops" {
+  for name in ["x", "y", "a"] { add_run(name) }
+  move_a([
+    Place { owner: :y, depth: :at_name, spelling: :by_way_of(:y) },
+    Place { owner: :x, depth: :in_folder, spelling: :relative },
+  ])
+
+  expect remove(Store("s"), "x") fails Problem.shares_folder("x", "y")
 }
 
 test "a link blocks nothing if it leads nowhere, or if its damaged run isn't published" {
