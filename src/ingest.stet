@@ -123,6 +123,7 @@ fn complete_run(run: Run, manifest: Manifest, input: RunFile) -> Summary {
 
   prove every number in 0..manifest.checksums.size { is_done(run, manifest, number) } by {
     at = number / layout.tiles()
+    prove 0 <= at < bands.size  // This is the chunk's band.
     prove number == layout.number(bands[at].field, bands[at].index, number % layout.tiles())
   }
 
