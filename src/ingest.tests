@@ -153,3 +153,30 @@ test "a name that only reads as a chunk's number is a stray" {
   ingest_sample("a", 0)
   expect tree("s") == healthy
 }
+
+test "an absolute link is read through only if it leads into the run's own folder" {
+  ingest_sample("a", 0)
+  healthy = tree("s")
+  (target, written) = each(("s/runs/a/chunks/moved", 0), ("elsewhere/a/moved", 1), ("moved", 1))
+  io.make_folders("elsewhere/a")
+  io.rename("s/runs/a/chunks/3", system.any_path(target))
+  put_link("s/runs/a/chunks/3", system.any_path("{io.real_path(".")}/{target}"))
+  expect ingest(Store("s"), run_files.open("in.grid"), 2) == Summary { written, kept: 4 - written }
+  expect tree("s") == healthy
+}
+
+test "an ingest that refuses a link names a run that needs it only if the catalog lists that run" {
+  ingest_sample("a", 0)
+  ingest_sample("b", 100)
+  publish.publish(Store("s"), "b")
+  older = io.read("s/catalog")
+  publish.publish(Store("s"), "a")
+  io.rename("s/runs/a", "s/runs/moved")
+  put_link("s/runs/x", "moved")
+  put_link("s/runs/a", "x")
+  if each(false, true) { io.save("s/ledger", "garbage") }
+  expect ingest_sample("x", 200) fails Problem.would_overwrite("x", "a")
+
+  io.save("s/catalog", older)
+  expect ingest_sample("x", 200) fails Problem.linked_folder("x")
+}

@@ -1985,3 +1985,57 @@ test "the cases of the ticket for pruning and mending a damaged store" with scen
     expect output_of("fresh ingest early.grid") == "ingested early: 2 chunks written, 0 kept\n"
   })
 }
+
+const pacific_grid = concat([
+  `{"run":"pacific","issued":"2027-01-07T00:00:00Z","variables":["t","wind"],"hours":[6],`,
+  `"levels":[850,500],"latitudes":[0],"longitudes":[-180,-90,0,90]}`,
+  "\n",
+  "AAAAAABAAACAAADAAAEAAAFAAAGAAAHAAAIAAAJAAAKAAALAAAMAAANAAAOAAAPA",
+])
+
+test "a Pacific run is sliced across the date line in both formats, damaged and mended"
+    with scenarios {
+  with_tool(() => {
+    write_file("pacific.grid", pacific_grid)
+    ingest = "s ingest pacific.grid --tile 2"
+    expect output_of(ingest) == "ingested pacific: 8 chunks written, 0 kept\n"
+    expect output_of("s publish pacific") == "published pacific\n"
+    expect output_of("s slice --variable wind --variable t --levels 500 --lon 90:-90")
+      == csv_header
+        + "pacific,t,6,500,0,90,12.515931\npacific,t,6,500,0,-180,12.328431\n"
+        + "pacific,t,6,500,0,-90,12.390931\npacific,wind,6,500,0,90,13.015931\n"
+        + "pacific,wind,6,500,0,-180,12.828431\npacific,wind,6,500,0,-90,12.890931\n"
+    expect output_of("s slice --variable t --levels 850 --lon -180:180 --margin 100")
+      == csv_header
+        + "pacific,t,6,850,0,90,12.265931\npacific,t,6,850,0,-180,12.078431\n"
+        + "pacific,t,6,850,0,-90,12.140931\npacific,t,6,850,0,0,12.203431\n"
+    expect output_of("s slice --variable wind --lon 90:180 --format grid")
+      == `{"run":"pacific","issued":"2027-01-07T00:00:00.000Z","variables":["wind"],`
+        + `"hours":[6.000000],"levels":[850.000000,500.000000],"latitudes":[0.000000],`
+        + `"longitudes":[90.000000,-180.000000]}`
+        + "\nAALAAAIAAAPAAAMA"
+    expect run_command("s slice --variable rain") == refusal("run pacific has no variable rain")
+
+    write_file("s/runs/pacific/chunks/7", "XXXXXXXX")
+    expect run_command("s slice")
+      == refusal("chunk 7 of run pacific is missing or damaged: ingest the run again")
+    expect output_of(ingest) == "ingested pacific: 1 chunks written, 7 kept\n"
+  })
+}
+
+test "after a killed remove, publishing the run that's still listed can make it the latest"
+    with scenarios {
+  with_tool(() => {
+    publish_first_and_its_correction()
+    before = files_in("s")
+    _ = output_of("s remove first")
+    for path, contents in before {
+      if path != "ledger" { write_file("s/{path}", contents) }
+    }
+
+    issued = "2027-01-06T00:00:00.000Z"
+    expect output_of("s list") == "first {issued}\ncorrected {issued} latest\n"
+    _ = output_of("s publish first")
+    expect output_of("s list") == "corrected {issued}\nfirst {issued} latest\n"
+  })
+}

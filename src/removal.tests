@@ -342,3 +342,33 @@ test "with no catalog or ledger, a link is still listed, and only the link goes"
   remove(Store("s"), "b")
   expect tree("s") == before
 }
+
+test "a run's link counts while either the catalog or the ledger has the run" {
+  add_run("b")
+  before_publish = io.read("s/catalog")
+  add_run("a")
+  after_publish = io.read("s/catalog")
+  if each(true, false) {
+    io.save("s/catalog", before_publish)
+  } else {
+    remove(Store("s"), "a")
+    io.save("s/catalog", after_publish)
+  }
+
+  io.make_folders("s/runs/x")
+  io.save("s/runs/x/notes", "")
+  put_link("s/runs/a", "x")
+  expect remove(Store("s"), "x") fails Problem.shares_folder("x", "a")
+  expect add_run("x") fails Problem.would_overwrite("x", "a")
+}
+
+test "an unpublished run's link keeps its folder from a removal, but not from an ingest" {
+  add_run("a", is_published: false)
+  io.rename("s/runs/a", "s/runs/x")
+  for link in ["a", "second"] { put_link("s/runs/{link}", "x") }
+  name: RunName = each("x", "second")
+  expect remove(Store("s"), name) fails Problem.shares_folder(name, "a")
+
+  add_run("x", is_published: false)
+  remove(Store("s"), name)
+}
