@@ -1,8 +1,9 @@
 // Copies a run file into a store, and keeps the chunks that are already right.
 import tasks
 import ./chunks { Band, Manifest, Side }
+import ./problems { Problem }
 import ./run_files { BadInput, RunFile }
-import ./store { Problem, Run, Store }
+import ./store { Run, Store }
 
 // Most of an ingest's time is spent waiting for syncs, and a disk can do several of those together.
 const bands_at_once = 16

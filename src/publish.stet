@@ -3,7 +3,8 @@ import io
 import ./catalog { Entry }
 import ./grids { RunName }
 import ./layouts { Point }
-import ./store { Problem, Run, Store }
+import ./problems { Problem }
+import ./store { Run, Store }
 
 // It's safe to publish a run again. That checks its chunks, and changes nothing.
 pub fn publish(store: Store, name: RunName) {

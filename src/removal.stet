@@ -3,7 +3,8 @@
 import io
 import ./catalog { Catalog, Entry, Keep }
 import ./grids { RunName }
-import ./store { Problem, Run, Store }
+import ./problems { Problem }
+import ./store { Run, Store }
 
 // Each run's lock is an open file, and many systems allow only 1,024 of those.
 const runs_at_once = 500

@@ -6,8 +6,9 @@ import ./chunks { Band, Manifest, Tiling, checksum }
 import ./grids { Grid, RunName, VariableName, value_size }
 import ./layouts { Layout }
 import ./longitudes { Arc, Longitude }
+import ./problems { Problem }
 import ./rows { Segment, are_cut_from, copy_row, segments_of }
-import ./store { Problem, Run, Store }
+import ./store { Run, Store }
 
 // With no run, it asks for the latest. Any other part that's left out asks for all that the run
 // has.
