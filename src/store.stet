@@ -6,7 +6,7 @@
 //     runs/NAME/manifest   the run's Manifest, which is saved after all of its chunks
 //     runs/NAME/.new       an empty file, while an ingest fills a new folder that a link leads to
 //     removing/NAME        an empty file, which marks a run whose files a removal has yet to delete
-part links, store/records
+part links, store/clearing, store/contents, store/records
 
 import file_details
 import io
@@ -216,20 +216,6 @@ pub fn Store.make_folders(self, run: Run) {
   io.make_folders(run.folder)
 }
 
-// It first removes whatever has that name and can't serve as the folder.
-pub fn Run.make_chunks_folder(self) {
-  claim never uses files except [files.read, io.remove, io.make_folders]
-  claim before io.remove(path, _) { path == @chunks_folder() }
-  claim if succeeds { is_made(@chunks_folder()) }
-
-  folder = @chunks_folder()
-  if io.exists(folder) and (@leads_to(folder) != :folder or io.is_same_file(folder, @folder)) {
-    io.remove(folder)
-  }
-
-  io.make_folders(folder)
-}
-
 spec fn is_made(folder: Path) -> Bool { io.make_folders(folder, durable: true) returned _ }
 
 // Waits until no other command is working on the run. A kill releases the lock.
@@ -265,263 +251,4 @@ pub fn Store.make_and_lock(self, run: Run) -> io.Lock {
     io.make_folders(run.folder, durable: false)
     return run.lock() catch io.Error { reason: :missing, .. } { continue }
   }
-}
-
-// True if the chunk's file was read, and had the checksum that the manifest lists.
-pub spec fn Run.found_intact(self, manifest: Manifest, number: Int) -> Bool {
-  0 <= number < manifest.checksums.size and any io.read(path, _) returned bytes {
-    path == @chunk_path(number) and checksum(bytes) == manifest.checksums[number]
-  }
-}
-
-// True if the chunk's file was looked for, and was missing or had another checksum.
-pub spec fn Run.found_wanting(self, manifest: Manifest, number: Int) -> Bool {
-  (any io.read(path, _) failed problem {
-    path == @chunk_path(number) and problem.reason is :missing
-  })
-    or any io.read(path, _) returned bytes {
-      path == @chunk_path(number) and manifest.checksums.get(number) != checksum(bytes)
-    }
-}
-
-// Returns a chunk's values, or none if its file is missing or isn't what the manifest lists.
-pub fn Run.intact_chunk(self, manifest: Manifest, number: Int) -> List<u8>? {
-  claim if succeeds {
-    if result is none { @found_wanting(manifest, number) } else { @found_intact(manifest, number) }
-  }
-
-  chunk = try read_if_there(@chunk_path(number))
-  if manifest.matches(number, chunk) { chunk } else { none }
-}
-
-pub fn Run.read_chunk(self, manifest: Manifest, number: Int) -> List<u8> {
-  claim if succeeds { @found_intact(manifest, number) }
-  claim if succeeds {
-    0 <= number < manifest.checksums.size and checksum(result) == manifest.checksums[number]
-  }
-
-  @intact_chunk(manifest, number) else fail Problem.damaged_chunk(@name, number)
-}
-
-// A chunk gets its name only after its bytes are synced. One sync at the end of an ingest would be
-// quicker, but if it failed, the lost bytes would still read back and the next ingest would keep
-// them.
-pub fn Run.save_chunk(self, manifest: Manifest, number: Int, chunk: [u8]) {
-  proved require 0 <= number < manifest.checksums.size
-  proved require checksum(chunk) == manifest.checksums[number]
-  claim never uses files except [io.save]
-  claim before io.save(path, bytes, durable) {
-    path == @chunk_path(number) and bytes == chunk and durable
-  }
-
-  claim if succeeds { io.save returned _ }
-
-  io.save(@chunk_path(number), chunk)
-}
-
-// Clears whatever would stop the manifest or one of its chunks from being read or saved.
-pub fn Run.make_way(self, manifest: Manifest) {
-  claim never uses files except [files.read, Run.make_plain]
-
-  @make_plain(@manifest_path())
-  for entry in io.list(@chunks_folder()) {
-    number = chunk_named(manifest, entry.name) else continue
-    if entry.stat.kind == :link and @links_to_twin(manifest, number) { continue }
-    if entry.stat.kind != :file { @make_plain(@chunk_path(number)) }
-  }
-}
-
-fn chunk_named(manifest: Manifest, name: Str) -> Int? {
-  number = try name.parse_digits(10)
-  if number < manifest.checksums.size and name == "{number}" { Int(number) } else { none }
-}
-
-// True if the chunk's link names an intact chunk with the same values. An ingest may change or
-// delete whatever any other link leads to.
-fn Run.links_to_twin(self, manifest: Manifest, number: Int) -> Bool {
-  target = file_details.link_target(@chunk_path(number)).utf8_lossy()
-  twin = chunk_named(manifest, target) else return false
-  manifest.checksums[twin] == manifest.checksums[number]
-    and io.stat_no_follow(@chunk_path(twin))?.kind == :file
-    and @intact_chunk(manifest, twin) is not none
-}
-
-// Leaves a plain file at the path, or nothing. A link to a file is swapped for a copy in one step,
-// since slices may be reading through it.
-fn Run.make_plain(self, path: Path) {
-  claim never uses files except [files.read, io.remove_tree, io.save, io.rename]
-
-  // It never removes or replaces a plain file, other than its own copy.
-  claim before io.remove_tree(removed, _) {
-    removed == @copy_path() or (removed == path and was_not_plain(path))
-  }
-
-  claim before io.save(saved, _, _) { saved == @copy_path() }
-  claim before io.rename(from, to, _) {
-    from == @copy_path() and to == path and was_not_plain(path)
-  }
-
-  found = io.stat_no_follow(path) else return
-  if found.kind == :file { return }
-  if @leads_to(path) != :file { return io.remove_tree(path) }
-
-  contents = io.read(path)
-  io.remove_tree(@copy_path(), durable: false)
-  io.save(@copy_path(), contents)
-  io.rename(@copy_path(), path)
-}
-
-spec fn was_not_plain(path: Path) -> Bool {
-  any io.stat_no_follow(seen) returned some(found) { seen == path and found.kind != :file }
-}
-
-fn Run.leads_to(self, path: Path) -> system.FileKind? {
-  // The runtime would refuse a link that plainly leaves, but it would log advice on allowing it.
-  if io.stat_no_follow(path)?.kind == :link {
-    target = file_details.link_target(path)
-    is_elsewhere = target.starts_with("/") and not target.contains("/{@name}/")
-    if is_elsewhere or target.starts_with("../") { return none }
-  }
-
-  io.stat(path)?.kind catch problem {
-    if not is_dead_end(problem) { fail problem }
-    none
-  }
-}
-
-// Removes what isn't one of the manifest's chunks, such as a killed ingest's temporary files, or
-// the last chunks of an earlier and larger input.
-pub fn Run.remove_leftovers(self, manifest: Manifest) {
-  claim never uses files except [files.read, Run.remove_leftover]
-  claim before Run.remove_leftover(run, name) {
-    run == self and every number in 0..manifest.checksums.size { name != "{number}" }
-  }
-
-  for name in io.list_names(@chunks_folder()) {
-    if chunk_named(manifest, name) is none { @remove_leftover(name) }
-  }
-}
-
-fn Run.remove_leftover(self, name: Str) {
-  io.remove_tree("{@chunks_folder()}/{name}", durable: false)
-}
-
-// Makes the names of the run's files durable. An ingest may have been killed just before it did
-// that for one of them.
-pub fn Run.sync_names(self) {
-  claim never uses files except [io.sync]
-  claim if succeeds {
-    io.sync(@chunks_folder()) returned _ and io.sync(@folder) returned _
-  }
-
-  io.sync(@chunks_folder())
-  io.sync(@folder)
-}
-
-// True if all that's in the run's folder was synced, and so was each name on the way to it.
-pub spec fn Store.has_synced(self, run: Run) -> Bool {
-  io.sync_tree(run.folder) returned _
-    and io.sync_parent(run.folder) returned _
-    and io.sync_parent(@runs_folder()) returned _
-    and io.sync_parent(@folder) returned _
-}
-
-// Makes the whole run durable. Its files may have been copied in by a program that doesn't sync.
-pub fn Store.sync_run(self, run: Run) {
-  claim never uses files except [io.sync_tree, io.sync_parent]
-  claim if succeeds { @has_synced(run) }
-
-  io.sync_tree(run.folder)
-  io.sync_parent(run.folder)
-  io.sync_parent(@runs_folder())
-  io.sync_parent(@folder)
-}
-
-// True if the run's manifest file was read, and held this manifest in bytes with this checksum.
-pub spec fn Run.has_read(self, manifest: Manifest, fingerprint: u64) -> Bool {
-  any io.read(path, _) returned file {
-    path == @manifest_path()
-      and sealed.unseal(file) is some(contents)
-      and checksum(contents) == fingerprint
-      and json.means_as_saved(json.unmarked(contents), manifest)
-  }
-}
-
-// Returns the manifest and its fingerprint, or none if the last ingest didn't finish.
-pub fn Run.read_manifest(self) -> (Manifest, u64)? {
-  claim if succeeds and result is some((manifest, fingerprint)) {
-    @has_read(manifest, fingerprint)
-      and manifest.grid.run == @name
-      and manifest.checksums.size == manifest.layout().chunk_count()
-  }
-
-  file = try read_if_there(@manifest_path())
-  contents = sealed.unseal(file) else fail Problem.damaged_manifest(@name)
-  manifest = json.decode_saved<Manifest>(contents)
-  if manifest.grid.run != @name or not manifest.is_complete() {
-    fail Problem.damaged_manifest(@name)
-  }
-
-  (manifest, checksum(contents))
-}
-
-// Fails unless the run's manifest is the one that was published.
-pub fn Run.published_manifest(self, entry: Entry) -> Manifest {
-  claim if succeeds {
-    @has_read(result, entry.fingerprint) and result.grid.run == @name
-  }
-
-  (manifest, fingerprint) = @read_manifest() else fail Problem.damaged_manifest(@name)
-  if fingerprint != entry.fingerprint { fail Problem.damaged_manifest(@name) }
-  manifest
-}
-
-// True if the manifest that was published was read, and so was each of its chunks.
-pub spec fn Run.found_whole(self, entry: Entry) -> Bool {
-  any Run.published_manifest(run, asked) returned manifest {
-    run == self and asked == entry and every number in 0..manifest.checksums.size {
-      Run.read_chunk(self, manifest, number) returned _
-    }
-  }
-}
-
-// Reads the whole run. A file that can't be read counts as damage, unless that may pass.
-pub fn Run.is_whole(self, entry: Entry) -> Bool {
-  claim if succeeds and result { @found_whole(entry) }
-
-  {
-    manifest = @published_manifest(entry)
-    for number in 0..manifest.checksums.size {
-      invariant every at in 0..number { Run.read_chunk(self, manifest, at) returned _ }
-
-      _ = @read_chunk(manifest, number)
-    }
-
-    true
-  } catch e {
-    if e is io.Error(problem) and problem.reason.is_transient() { fail problem }
-    false
-  }
-}
-
-pub fn Run.save_manifest(self, manifest: Manifest) {
-  claim never uses files except [io.save]
-  claim before io.save(path, file, durable) {
-    path == @manifest_path()
-      and durable
-      and sealed.unseal(file) is some(contents)
-      and json.spells(contents, manifest)
-      and checksum(contents) == manifest.fingerprint()
-  }
-
-  claim if succeeds { io.save returned _ }
-
-  io.save(@manifest_path(), sealed.seal(json.encode(manifest)))
-}
-
-pub fn Run.remove_manifest(self) {
-  claim never uses files except [io.remove_tree]
-  claim before io.remove_tree(path, durable) { path == @manifest_path() and durable }
-
-  io.remove_tree(@manifest_path())
 }

@@ -1,0 +1,104 @@
+// Clears what's in an ingest's way, and the *strays*, which are what's in chunks/ but isn't one of
+// the run's chunks.
+part of store
+
+// It first removes whatever has that name and can't serve as the folder.
+pub fn Run.make_chunks_folder(self) {
+  claim never uses files except [files.read, io.remove, io.make_folders]
+  claim before io.remove(path, _) { path == @chunks_folder() }
+  claim if succeeds { is_made(@chunks_folder()) }
+
+  folder = @chunks_folder()
+  if io.exists(folder) and (@leads_to(folder) != :folder or io.is_same_file(folder, @folder)) {
+    io.remove(folder)
+  }
+
+  io.make_folders(folder)
+}
+
+// Clears whatever would stop the manifest or one of its chunks from being read or saved.
+pub fn Run.make_way(self, manifest: Manifest) {
+  claim never uses files except [files.read, Run.make_plain]
+
+  @make_plain(@manifest_path())
+  for entry in io.list(@chunks_folder()) {
+    number = chunk_named(manifest, entry.name) else continue
+    if entry.stat.kind == :link and @links_to_twin(manifest, number) { continue }
+    if entry.stat.kind != :file { @make_plain(@chunk_path(number)) }
+  }
+}
+
+fn chunk_named(manifest: Manifest, name: Str) -> Int? {
+  number = try name.parse_digits(10)
+  if number < manifest.checksums.size and name == "{number}" { Int(number) } else { none }
+}
+
+// True if the chunk's link names an intact chunk with the same values. An ingest may change or
+// delete whatever any other link leads to.
+fn Run.links_to_twin(self, manifest: Manifest, number: Int) -> Bool {
+  target = file_details.link_target(@chunk_path(number)).utf8_lossy()
+  twin = chunk_named(manifest, target) else return false
+  manifest.checksums[twin] == manifest.checksums[number]
+    and io.stat_no_follow(@chunk_path(twin))?.kind == :file
+    and @intact_chunk(manifest, twin) is not none
+}
+
+// Leaves a plain file at the path, or nothing. A link to a file is swapped for a copy in one step,
+// since slices may be reading through it.
+fn Run.make_plain(self, path: Path) {
+  claim never uses files except [files.read, io.remove_tree, io.save, io.rename]
+
+  // It never removes or replaces a plain file, other than its own copy.
+  claim before io.remove_tree(removed, _) {
+    removed == @copy_path() or (removed == path and was_not_plain(path))
+  }
+
+  claim before io.save(saved, _, _) { saved == @copy_path() }
+  claim before io.rename(from, to, _) {
+    from == @copy_path() and to == path and was_not_plain(path)
+  }
+
+  found = io.stat_no_follow(path) else return
+  if found.kind == :file { return }
+  if @leads_to(path) != :file { return io.remove_tree(path) }
+
+  contents = io.read(path)
+  io.remove_tree(@copy_path(), durable: false)
+  io.save(@copy_path(), contents)
+  io.rename(@copy_path(), path)
+}
+
+spec fn was_not_plain(path: Path) -> Bool {
+  any io.stat_no_follow(seen) returned some(found) { seen == path and found.kind != :file }
+}
+
+fn Run.leads_to(self, path: Path) -> system.FileKind? {
+  // The runtime would refuse a link that plainly leaves, but it would log advice on allowing it.
+  if io.stat_no_follow(path)?.kind == :link {
+    target = file_details.link_target(path)
+    is_elsewhere = target.starts_with("/") and not target.contains("/{@name}/")
+    if is_elsewhere or target.starts_with("../") { return none }
+  }
+
+  io.stat(path)?.kind catch problem {
+    if not is_dead_end(problem) { fail problem }
+    none
+  }
+}
+
+// Removes what isn't one of the manifest's chunks, such as a killed ingest's temporary files, or
+// the last chunks of an earlier and larger input.
+pub fn Run.remove_leftovers(self, manifest: Manifest) {
+  claim never uses files except [files.read, Run.remove_leftover]
+  claim before Run.remove_leftover(run, name) {
+    run == self and every number in 0..manifest.checksums.size { name != "{number}" }
+  }
+
+  for name in io.list_names(@chunks_folder()) {
+    if chunk_named(manifest, name) is none { @remove_leftover(name) }
+  }
+}
+
+fn Run.remove_leftover(self, name: Str) {
+  io.remove_tree("{@chunks_folder()}/{name}", durable: false)
+}
