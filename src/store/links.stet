@@ -110,27 +110,3 @@ pub fn Store.check_not_linked(self, run: Run) {
 
   fail Problem.linked_folder(run.name)
 }
-
-// A link that led nowhere may lead to the folder that an ingest has just made. That mustn't stop
-// the ingest, even if it's killed and run again, so it marks the folder as its own until it's done.
-pub fn Run.mark_new(self) {
-  claim never uses files except [io.open_to_write]
-  claim before io.open_to_write(path, _, _) { path == @new_mark_path() }
-
-  _ = io.open_to_write(@new_mark_path())
-}
-
-pub fn Run.is_new(self) -> Bool {
-  claim never uses files except [files.read, io.sync]
-
-  // A killed ingest may have cleared a mark that a power loss would bring back.
-  io.sync(@folder)
-  io.exists(@new_mark_path()) or io.list_names(@folder).is_empty()
-}
-
-pub fn Run.unmark_new(self) {
-  claim never uses files except [files.read, io.remove]
-  claim before io.remove(path, _) { path == @new_mark_path() }
-
-  if io.exists(@new_mark_path()) { io.remove(@new_mark_path()) }
-}
