@@ -31,10 +31,10 @@ pub fn ingest(store: Store, input: RunFile, side: Side) -> Summary {
     files.read,
     Store.make_folders,
     Store.make_and_lock,
-    Store.unmark,
-    Run.is_new,
-    Run.mark_new,
-    Run.unmark_new,
+    Store.unmark_removing,
+    Run.is_new_folder,
+    Run.mark_new_folder,
+    Run.unmark_new_folder,
     Run.make_chunks_folder,
     Run.remove_manifest,
     Run.remove_empty_folders,
@@ -43,9 +43,9 @@ pub fn ingest(store: Store, input: RunFile, side: Side) -> Summary {
   claim before Store.read_published(_) { Run.lock(store.run(input.grid.run)) returned _ }
   claim before Run.remove_manifest(target) { is_unpublished(store, target) }
   claim before complete_run(target, listed, _) { may_write(store, target, listed) }
-  claim before Run.mark_new(target) { is_accepted(store, target, input) }
+  claim before Run.mark_new_folder(target) { is_accepted(store, target, input) }
   claim before Run.make_chunks_folder(target) { is_accepted(store, target, input) }
-  claim before Run.unmark_new(target) { is_accepted(store, target, input) }
+  claim before Run.unmark_new_folder(target) { is_accepted(store, target, input) }
 
   store.check_catalog()
   run = store.run(input.grid.run)
@@ -54,7 +54,9 @@ pub fn ingest(store: Store, input: RunFile, side: Side) -> Summary {
   store.make_folders(run)
   catalog = store.read_published()
   needed = store.published_need([run.name])
-  if needed is some(need) and not run.is_new() { fail Problem.would_overwrite(run.name, need.run) }
+  if needed is some(need) and not run.is_new_folder() {
+    fail Problem.would_overwrite(run.name, need.run)
+  }
 
   // A run that was ever published only accepts the input that it came from, which mends any damage.
   var accepted: Manifest? = none
@@ -69,7 +71,7 @@ pub fn ingest(store: Store, input: RunFile, side: Side) -> Summary {
     accepted = offered
   }
 
-  if needed is not none { run.mark_new() }
+  if needed is not none { run.mark_new_folder() }
   run.make_chunks_folder()
 
   // From here on, an earlier input with this name can't be published by mistake.
@@ -77,9 +79,9 @@ pub fn ingest(store: Store, input: RunFile, side: Side) -> Summary {
   manifest = accepted else Manifest.of(input, side)
 
   // A prune mustn't take these files for what a killed removal left.
-  store.unmark(run.name)
+  store.unmark_removing(run.name)
   summary = complete_run(run, manifest, input)
-  run.unmark_new()
+  run.unmark_new_folder()
   summary
 }
 
@@ -92,13 +94,13 @@ fn complete_run(run: Run, manifest: Manifest, input: RunFile) -> Summary {
     files.read,
     Run.make_way,
     complete_band,
-    Run.remove_leftovers,
+    Run.clear_strays,
     Run.sync_names,
     Run.save_manifest,
   ]
   claim before Run.make_way(target, listed) { target == run and listed == manifest }
   claim before complete_band(target, listed, _, _) { target == run and listed == manifest }
-  claim before Run.remove_leftovers(target, listed) { target == run and listed == manifest }
+  claim before Run.clear_strays(target, listed) { target == run and listed == manifest }
 
   // The manifest is saved last, when each of its chunks has been found intact or has been written.
   claim before Run.save_manifest(target, saved) {
@@ -129,7 +131,7 @@ fn complete_run(run: Run, manifest: Manifest, input: RunFile) -> Summary {
   }
 
   input.check_unchanged()
-  run.remove_leftovers(manifest)
+  run.clear_strays(manifest)
   run.sync_names()
   run.save_manifest(manifest)
   Summary { written, kept: manifest.checksums.size - written }

@@ -27,7 +27,7 @@ claim never uses Store.add_to_catalog except [publish.publish]
 // Only a remove or a prune takes a run off the list, or deletes its folder.
 claim never uses Store.remove_from_catalog except [removal.remove, removal.prune]
 claim never uses store.Run.delete except [removal.remove, removal.prune]
-claim never uses store.Run.delete_strays except [removal.remove]
+claim never uses store.Run.delete_all_but_manifest_and_chunks except [removal.remove]
 
 // Only an ingest, a publish, a removal and a recover change the store. A slice just takes a lock.
 claim never uses files except [

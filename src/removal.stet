@@ -20,7 +20,7 @@ pub fn remove(store: Store, name: RunName) {
   // It removes just this run, and deletes no file of it until it's off the list.
   claim before Store.remove_from_catalog(target, names, _) { target == store and names == [name] }
   claim before Run.delete(target, _) { target == store.run(name) and is_unlisted(store, target) }
-  claim before Run.delete_strays(target) {
+  claim before Run.delete_all_but_manifest_and_chunks(target) {
     target == store.run(name) and is_unlisted(store, target)
   }
 
@@ -29,17 +29,18 @@ pub fn remove(store: Store, name: RunName) {
     files.read,
     take_turn,
     Store.remove_from_catalog,
-    Run.delete_strays,
+    Run.delete_all_but_manifest_and_chunks,
     Run.delete,
     Run.remove_empty_folders,
-    Store.unmark,
+    Store.unmark_removing,
   ]
 
   run = store.run(name)
   (turns, records) = take_turn(store, [name])
   store.check_not_shared([name])
   is_reserved = store.read_published().reservation(name) is not none
-  if not is_reserved and not (run.is_begun(turns.has(name)) and store.may_own(run)) {
+  if not is_reserved
+      and (not run.has_anything_to_remove(turns.has(name)) or store.may_be_foreign(run)) {
     if turns.has(name) { run.remove_empty_folders() }
     fail Problem.unknown(name)
   }
@@ -47,9 +48,9 @@ pub fn remove(store: Store, name: RunName) {
   store.remove_from_catalog([name], records)
 
   // With no records, only the manifest and chunks show that this is a run. So they have to go last.
-  if turns.has(name) and not store.has_records() { run.delete_strays() }
+  if turns.has(name) and not store.has_records() { run.delete_all_but_manifest_and_chunks() }
   run.delete(turns.has(name))
-  store.unmark(name)
+  store.unmark_removing(name)
 }
 
 // Calls `report` for each run once it's gone.
@@ -79,8 +80,8 @@ pub fn prune<E>(
     Store.lock_records,
     Store.remove_from_catalog,
     Run.delete,
-    Store.unmark,
-    Store.sync_marks,
+    Store.unmark_removing,
+    Store.sync_removing_marks,
   ]
 
   loop {
@@ -105,11 +106,11 @@ pub fn prune<E>(
     for name in batch {
       turn = turns.swap_remove(name)
       store.run(name).delete(turn is not none)
-      store.unmark(name)
+      store.unmark_removing(name)
       report(name)
     }
 
-    if planned.doomed.size <= batch_size { return store.sync_marks() }
+    if planned.doomed.size <= batch_size { return store.sync_removing_marks() }
   }
 }
 
@@ -160,7 +161,7 @@ fn plan(store: Store, keep: Keep) -> Plan {
   }
 
   published = store.read_published()
-  doomed = unfinished(published, store.marked_runs()) + published.surplus(keep)
+  doomed = unfinished(published, store.runs_marked_removing()) + published.surplus(keep)
   Plan { doomed: doomed.sorted_by(entry => entry.issued).map(entry => entry.run), published }
 }
 
@@ -198,7 +199,7 @@ fn take_turn(store: Store, names: [RunName]) -> (Turns, io.Lock) {
 
 // False if an ingest has made a folder that was missing when the runs were locked.
 fn has_every_turn(store: Store, names: [RunName], turns: Turns) -> Bool {
-  names.all(name => turns.has(name) or not store.run(name).has_folder())
+  names.all(name => turns.has(name) or not store.run(name).can_be_locked())
 }
 
 spec fn is_unlisted(store: Store, run: Run) -> Bool {

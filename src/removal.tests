@@ -80,7 +80,7 @@ test "a prune goes on past a batch, in order" {
   var removed = List<RunName>()
   prune(Store("s"), 1, each(1..=5), name => removed.push(name))
   expect removed == names[..4] and io.list_names("s/runs") == ["a"]
-  expect Store("s").marked_runs().is_empty()
+  expect Store("s").runs_marked_removing().is_empty()
 }
 
 table RunPart | path: Str {

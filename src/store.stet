@@ -32,15 +32,15 @@ pub fn Store.run(self, name: RunName) -> Run { Run { name, folder: "{@folder}/ru
 fn Store.catalog_path(self) -> Path { "{@folder}/catalog" }
 fn Store.ledger_path(self) -> Path { "{@folder}/ledger" }
 fn Store.runs_folder(self) -> Path { "{@folder}/runs" }
-fn Store.marks_folder(self) -> Path { "{@folder}/removing" }
-fn Store.mark_path(self, name: RunName) -> Path { "{@folder}/removing/{name}" }
+fn Store.removing_folder(self) -> Path { "{@folder}/removing" }
+fn Store.removing_mark_path(self, name: RunName) -> Path { "{@folder}/removing/{name}" }
 fn Run.lock_path(self) -> Path { "{@folder}/" }
 fn Run.hold_path(self) -> Path { "{@folder}/chunks/" }
 fn Run.chunks_folder(self) -> Path { "{@folder}/chunks" }
 fn Run.chunk_path(self, number: Int) -> Path { "{@folder}/chunks/{number}" }
 fn Run.copy_path(self) -> Path { "{@folder}/chunks/.copy" }
 fn Run.manifest_path(self) -> Path { "{@folder}/manifest" }
-fn Run.new_mark_path(self) -> Path { "{@folder}/.new" }
+fn Run.new_folder_mark_path(self) -> Path { "{@folder}/.new" }
 
 fn read_if_there(path: Path) -> List<u8>? {
   io.read(path) catch io.Error { reason: :missing, .. } { none }

@@ -86,19 +86,17 @@ fn Run.leads_to(self, path: Path) -> system.FileKind? {
   }
 }
 
-// Removes what isn't one of the manifest's chunks, such as a killed ingest's temporary files, or
-// the last chunks of an earlier and larger input.
-pub fn Run.remove_leftovers(self, manifest: Manifest) {
-  claim never uses files except [files.read, Run.remove_leftover]
-  claim before Run.remove_leftover(run, name) {
+// A stray may be a killed ingest's temporary file, or one of the last chunks of an earlier and
+// larger input.
+pub fn Run.clear_strays(self, manifest: Manifest) {
+  claim never uses files except [files.read, Run.clear_stray]
+  claim before Run.clear_stray(run, name) {
     run == self and every number in 0..manifest.checksums.size { name != "{number}" }
   }
 
   for name in io.list_names(@chunks_folder()) {
-    if chunk_named(manifest, name) is none { @remove_leftover(name) }
+    if chunk_named(manifest, name) is none { @clear_stray(name) }
   }
 }
 
-fn Run.remove_leftover(self, name: Str) {
-  io.remove_tree("{@chunks_folder()}/{name}", durable: false)
-}
+fn Run.clear_stray(self, name: Str) { io.remove_tree("{@chunks_folder()}/{name}", durable: false) }

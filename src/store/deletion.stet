@@ -3,24 +3,27 @@ part of store
 
 // A mark tells the files that a killed removal left from those of a run that was ingested again. It
 // means nothing while its run is published.
-fn Store.mark(self, names: [RunName]) {
+fn Store.mark_removing(self, names: [RunName]) {
   claim never uses files except [io.make_folders, io.open_to_write, io.sync]
 
-  io.make_folders(@marks_folder())
-  for name in names { _ = io.open_to_write(@mark_path(name), durable: false) }
-  io.sync(@marks_folder())
+  io.make_folders(@removing_folder())
+  for name in names {
+    _ = io.open_to_write(@removing_mark_path(name), durable: false)
+  }
+
+  io.sync(@removing_folder())
 }
 
-pub fn Store.marked_runs(self) -> List<RunName> { run_names_in(@marks_folder()) }
+pub fn Store.runs_marked_removing(self) -> List<RunName> { run_names_in(@removing_folder()) }
 
 // A killed command may have cleared a mark that a power loss would bring back.
-pub fn Store.sync_marks(self) { io.sync(@marks_folder()) }
+pub fn Store.sync_removing_marks(self) { io.sync(@removing_folder()) }
 
-pub fn Store.unmark(self, name: RunName) {
+pub fn Store.unmark_removing(self, name: RunName) {
   claim never uses files except [files.read, io.remove]
-  claim before io.remove(path, _) { path == @mark_path(name) }
+  claim before io.remove(path, _) { path == @removing_mark_path(name) }
 
-  if io.exists(@marks_folder()) { io.remove(@mark_path(name)) }
+  if io.exists(@removing_folder()) { io.remove(@removing_mark_path(name)) }
 }
 
 // Deletes the run's folder once no slice holds it, and follows no link. If there was no folder to
@@ -52,7 +55,7 @@ pub fn Run.delete(self, is_locked: Bool) {
 }
 
 // Deletes what's beside the run's manifest and chunks, for good. It follows no link.
-pub fn Run.delete_strays(self) {
+pub fn Run.delete_all_but_manifest_and_chunks(self) {
   claim never uses files except [files.read, io.remove_tree, io.sync]
 
   if @is_link() { return }

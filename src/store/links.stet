@@ -85,7 +85,7 @@ pub fn Store.check_not_shared(self, names: [RunName]) {
   if @published_need(names) is some(need) { fail Problem.shares_folder(need.name, need.run) }
 
   // A run that has its manifest keeps the folder that it's in, even if it isn't published.
-  for other in @linked_runs().filter(run => run.has_folder()) {
+  for other in @linked_runs().filter(run => run.can_be_locked()) {
     for name in names.filter(name => name != other.name) {
       is_shared = io.is_within(other.folder, @run(name).folder) catch problem {
         if not is_dead_end(problem) { fail problem }

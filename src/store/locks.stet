@@ -23,13 +23,13 @@ pub fn Run.lock(self) -> io.Lock {
 }
 
 pub fn Run.lock_if_there(self) -> io.Lock? {
-  if not @has_folder() { return none }
+  if not @can_be_locked() { return none }
   @lock() catch io.Error { reason: :missing, .. } { none }
 }
 
 // True if the run has a folder, or a link to one that has its manifest. No slice or publish can use
 // any other link.
-pub fn Run.has_folder(self) -> Bool {
+pub fn Run.can_be_locked(self) -> Bool {
   if not @is_link() { return io.stat_no_follow(@folder)?.kind == :folder }
 
   manifest = @read_manifest() catch e {

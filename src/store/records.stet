@@ -145,7 +145,7 @@ pub fn Store.remove_from_catalog(self, names: [RunName], take _records: io.Lock)
         and every name in names { was.reservation(name) is none })
   }
 
-  claim never uses files except [files.read, Store.mark, Store.save_records]
+  claim never uses files except [files.read, Store.mark_removing, Store.save_records]
 
   var catalog = @read_published()
   once_published = names.filter(name => catalog.reservation(name) is not none)
@@ -154,7 +154,7 @@ pub fn Store.remove_from_catalog(self, names: [RunName], take _records: io.Lock)
   is_up_to_date = @read_catalog().removals == catalog.removals
   if is_up_to_date and once_published.is_empty() { return }
 
-  @mark(once_published)
+  @mark_removing(once_published)
   catalog.remove(names)
   @save_records(catalog)
 }
