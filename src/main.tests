@@ -1,36 +1,33 @@
 // These tests run the real main on a simulated machine. The store is the folder s.
 import io
-import json
 import tasks
 import server/scenarios {
   CommandResult, check_all_or_nothing, check_concurrent, main_host, power_loss, read_file_bytes,
   remove_file, run_command, start_command, write_file,
 }
 import ./by_hand { put_link }
-import ./chunks { Manifest }
 import ./samples { Sample }
-import ./sealed
 
 // With tiles of 2 by 2, this run has four chunks.
-const ingest_a = "s ingest a.grid --tile 2"
+pub const ingest_a = "s ingest a.grid --tile 2"
 
-fn with_tool(scene: fn()) {
+pub fn with_tool(scene: fn()) {
   scenarios.run(main, autostart: false, files: [("a.grid", Sample {}.file())], scene)
 }
 
 // Runs a command that has to succeed, and returns what it prints.
-fn output_of(arguments: Str) -> Text {
+pub fn output_of(arguments: Str) -> Text {
   ended = run_command(arguments)
   expect ended.stderr == "" and ended.exit_code == 0
   ended.stdout
 }
 
-fn refusal(message: Str) -> CommandResult {
+pub fn refusal(message: Str) -> CommandResult {
   CommandResult { exit_code: 1, stderr: "gridstore: {message}\n" }
 }
 
 // Returns all the files in a folder, by their paths inside it.
-fn files_in(folder: Str) -> Map<Text, List<u8>> {
+pub fn files_in(folder: Str) -> Map<Text, List<u8>> {
   main_host().edit_disk((edit disk) => {
     var files = Map<Text, List<u8>>()
     for path, contents in disk.files {
@@ -41,122 +38,17 @@ fn files_in(folder: Str) -> Map<Text, List<u8>> {
   })
 }
 
-test "a second ingest keeps every chunk" with scenarios {
-  with_tool(() => {
-    expect output_of(ingest_a) == "ingested a: 4 chunks written, 0 kept\n"
-    before = files_in("s")
-    expect before.size == 5
-    expect output_of(ingest_a) == "ingested a: 0 chunks written, 4 kept\n"
-    expect files_in("s") == before
-  })
-}
-
-test "an ingest redoes the chunks that are missing, cut short or in the wrong place"
-    with scenarios {
-  with_tool(() => {
-    _ = output_of(ingest_a)
-    before = files_in("s")
-    remove_file("s/runs/a/chunks/0")
-    write_file("s/runs/a/chunks/1", before["runs/a/chunks/2"])
-    write_file("s/runs/a/chunks/3", "")
-    expect output_of(ingest_a) == "ingested a: 3 chunks written, 1 kept\n"
-    expect files_in("s") == before
-  })
-}
-
-test "nothing is left of an earlier input with the same name" with scenarios {
-  with_tool(() => {
-    write_file("old.grid", Sample { hours: [0, 6], first_value: each(0, 100) }.file())
-    _ = output_of("s ingest old.grid --tile {each(1, 2)}")
-    _ = output_of(ingest_a)
-    _ = output_of("fresh ingest a.grid --tile 2")
-    expect files_in("s") == files_in("fresh")
-  })
-}
-
-test "bad input leaves the store as it was" with scenarios {
-  with_tool(() => {
-    _ = output_of(ingest_a)
-    before = files_in("s")
-    whole = Sample {}.file()
-    write_file("a.grid", whole[..whole.size - 1])
-    expect run_command(ingest_a)
-      == refusal("the input has 35 bytes of values, but its header describes 36")
-    expect run_command("s ingest b.grid") == refusal("\"b.grid\": no such file or folder")
-    expect run_command("s ingest a.grid --tile 0").exit_code == 2
-    expect files_in("s") == before
-  })
-}
-
-fn publish_sample(sample: Sample, tile: Int = 2) {
+pub fn publish_sample(sample: Sample, tile: Int = 2) {
   write_file("{sample.run}.grid", sample.file())
   _ = output_of("s ingest {sample.run}.grid --tile {tile}")
   expect output_of("s publish {sample.run}") == "published {sample.run}\n"
 }
 
 // Flips a bit in the last byte of a file.
-fn damage(path: Str) {
+pub fn damage(path: Str) {
   var contents = read_file_bytes(path) else panic("the file is there")
   contents[contents.size - 1] ^= 1
   write_file(path, contents)
-}
-
-test "only published runs are listed, in the order they were issued" with scenarios {
-  with_tool(() => {
-    expect run_command("s list") == refusal("\"s\": no such file or folder")
-    _ = output_of(ingest_a)
-    expect output_of("s list") == ""
-    publish_sample(Sample { run: "noon", issued: "2027-01-06T12:00:00Z" })
-    publish_sample(Sample { run: "dawn", issued: "2027-01-06T07:00:00+01:00" })
-    expect output_of("s list")
-      == "dawn 2027-01-06T06:00:00.000Z\nnoon 2027-01-06T12:00:00.000Z latest\n"
-  })
-}
-
-test "a run that isn't whole can't be published" with scenarios {
-  with_tool(() => {
-    expect run_command("s publish a") == refusal("run a hasn't been ingested")
-    _ = output_of(ingest_a)
-    number = each(0..4)
-    chunk = "s/runs/a/chunks/{number}"
-    if each(true, false) { damage(chunk) } else { remove_file(chunk) }
-    expect run_command("s publish a")
-      == refusal("chunk {number} of run a is missing or damaged: ingest the run again")
-    damage("s/runs/a/manifest")
-    expect run_command("s publish a")
-      == refusal("the manifest of run a is missing or damaged: ingest the run again")
-    remove_file("s/runs/a/manifest")
-    expect run_command("s publish a") == refusal("run a is incomplete: ingest it again")
-    expect output_of("s list") == ""
-  })
-}
-
-test "a manifest has to list exactly the chunks of its grid" with scenarios {
-  with_tool(() => {
-    _ = output_of(ingest_a)
-    file = files_in("s")["runs/a/manifest"]
-    var manifest = json.decode<Manifest>(sealed.unseal(file) else panic("it's intact"))
-    count = each(0, 3, 5)
-    write_file("s/runs/a/chunks/4", "more")
-    manifest.checksums.push(chunks.checksum("more"))
-    manifest.checksums.truncate(count)
-    write_file("s/runs/a/manifest", sealed.seal(json.encode(manifest)))
-    expect run_command("s publish a")
-      == refusal("the manifest of run a is missing or damaged: ingest the run again")
-    expect output_of("s list") == ""
-  })
-}
-
-test "a published run isn't changed by another publish or by other input" with scenarios {
-  with_tool(() => {
-    publish_sample(Sample {})
-    before = files_in("s")
-    expect output_of("s publish a") == "published a\n"
-    write_file("a.grid", Sample { first_value: 100 }.file())
-    expect run_command(ingest_a)
-      == refusal("run a is already published, from other input or with another --tile")
-    expect files_in("s") == before
-  })
 }
 
 test "a damaged catalog is reported, and can be recovered" with scenarios {
@@ -171,7 +63,7 @@ test "a damaged catalog is reported, and can be recovered" with scenarios {
   })
 }
 
-const csv_header = "run,variable,hour,level,latitude,longitude,value\n"
+pub const csv_header = "run,variable,hour,level,latitude,longitude,value\n"
 
 test "a slice runs west to east across the date line" with scenarios {
   with_tool(() => {
@@ -586,92 +478,7 @@ test "a value in the CSV reads back as the one that was ingested" (bits: u32) wi
   })
 }
 
-test "of two runs that were issued together, the latest is the one published last" with scenarios {
-  with_tool(() => {
-    (first, second) = each(("a", "b"), ("b", "a"))
-    publish_sample(Sample { run: first })
-    publish_sample(Sample { run: second })
-    _ = output_of("s publish {first}")
-    expect output_of("s slice --lat 10 --lon 180") == csv_header + "{second},t,0,850,10,-180,0\n"
-    expect output_of("s list")
-      == "{first} 2027-01-06T00:00:00.000Z\n{second} 2027-01-06T00:00:00.000Z latest\n"
-  })
-}
-
-test "ingesting a published run again mends it" with scenarios {
-  with_tool(() => {
-    publish_sample(Sample {})
-    before = files_in("s")
-    for path in ["s/runs/a/chunks/1", "s/runs/a/manifest"] {
-      if each(true, false) { damage(path) } else { remove_file(path) }
-    }
-
-    expect output_of(ingest_a) == "ingested a: 1 chunks written, 3 kept\n"
-    expect files_in("s") == before
-  })
-}
-
-const reads: List<Text> = ["s list", "s slice", "s slice --run a", "s slice --run b"]
-
-fn chunks_in(store: Str) -> Map<Text, List<u8>> { files_in("{store}/runs/a/chunks") }
-
-// `simulate` tries a kill, a power loss and a failing disk at each of the ingest's file operations.
-test "an interrupted ingest keeps its intact chunks, and ends the same" with scenarios {
-  with_tool(() => {
-    _ = output_of("fresh ingest a.grid --tile 2")
-    _ = output_of("fresh publish a")
-    if each(false, true) {
-      write_file("old.grid", Sample { first_value: 100 }.file())
-      _ = output_of("s ingest old.grid --tile 1")
-    }
-
-    simulate(() => { _ = run_command(ingest_a) })
-    expect run_command("s slice --run a").stdout == ""
-
-    left = chunks_in("s")
-    intact = chunks_in("fresh").count((name, contents) => left.get(name) == contents)
-    expect output_of(ingest_a) == "ingested a: {4 - intact} chunks written, {intact} kept\n"
-    _ = output_of("s publish a")
-    power_loss()
-    expect files_in("s") == files_in("fresh")
-  })
-}
-
-test "whatever fails, a published run is whole after a power loss" with scenarios {
-  with_tool(() => {
-    _ = output_of("fresh ingest a.grid --tile 2")
-    _ = output_of("fresh publish a")
-    simulate(() => {
-      _ = run_command(ingest_a)
-      _ = run_command("s publish a")
-    })
-
-    // This publishes whatever the faults have left, if it can.
-    is_published = run_command("s publish a").exit_code == 0
-    expect is_published or run_command("s list").stdout == ""
-    power_loss()
-    if is_published { expect output_of("s slice") == output_of("fresh slice") }
-  })
-}
-
-test "whatever fails, a publish happens completely or not at all" with scenarios {
-  with_tool(() => {
-    publish_sample(Sample { run: "b", first_value: 100 })
-    _ = output_of(ingest_a)
-    check_all_or_nothing("s publish a", reads: reads)
-  })
-}
-
-test "whatever fails, ingesting a published run again does it no harm" with scenarios {
-  with_tool(() => {
-    publish_sample(Sample {})
-    before = output_of("s slice")
-    write_file("a.grid", Sample { first_value: each(0, 100) }.file())
-    simulate(() => { _ = run_command(ingest_a) })
-    power_loss()
-    expect output_of("s slice") == before
-  })
-}
+pub const reads: List<Text> = ["s list", "s slice", "s slice --run a", "s slice --run b"]
 
 table Concurrent | arguments: Str {
   ingest         | ingest_a
@@ -718,36 +525,8 @@ test "two inputs that race for one name are never mixed" with scenarios {
   })
 }
 
-test "a run's folder that was copied in by hand can't be published as another run" with scenarios {
-  with_tool(() => {
-    write_file("other.grid", Sample { first_value: 100 }.file())
-    _ = output_of("elsewhere ingest other.grid --tile 2")
-    publish_sample(Sample {})
-    name = each("a", "renamed")
-    for path, contents in files_in("elsewhere/runs/a") {
-      write_file("s/runs/{name}/{path}", contents)
-    }
-
-    damaged = refusal("the manifest of run {name} is missing or damaged: ingest the run again")
-    expect run_command("s publish {name}") == damaged
-    if name == "a" { expect run_command("s slice") == damaged }
-  })
-}
-
-test "once a correction has begun, the input that it replaces can't be published" with scenarios {
-  with_tool(() => {
-    _ = output_of(ingest_a)
-    write_file("a.grid", Sample { first_value: 100 }.file())
-    main_host()
-      .edit_disk((edit disk) => disk.denied = List.filled_by(4, n => "s/runs/a/chunks/{n}"))
-    expect run_command(ingest_a).exit_code == 1
-    main_host().edit_disk((edit disk) => disk.denied = [])
-    expect run_command("s publish a") == refusal("run a is incomplete: ingest it again")
-  })
-}
-
 // The ticket's two runs, which were issued at the same moment.
-fn publish_first_and_its_correction() {
+pub fn publish_first_and_its_correction() {
   publish_sample(Sample { run: "first", first_value: 100 })
   publish_sample(Sample { run: "corrected", first_value: 200 })
   write_file("other.grid", Sample { run: "first", first_value: 300 }.file())
@@ -1200,41 +979,11 @@ test "a store with neither a catalog nor a ledger has nothing published" with sc
   })
 }
 
-test "whatever fails, a store's first publish happens completely or not at all" with scenarios {
-  with_tool(() => {
-    _ = output_of(ingest_a)
-    check_all_or_nothing("s publish a", reads: reads)
-  })
-}
-
 test "whatever fails, an earlier version's store keeps its runs as it gains a ledger"
     with scenarios {
   with_tool(() => {
     write_old_store()
     check_all_or_nothing("s publish overnight", reads: ["s list", "s slice"])
-  })
-}
-
-test "an interrupted publish leaves its run unpublished, or protected and easy to finish"
-    with scenarios {
-  with_tool(() => {
-    if each(false, true) { publish_sample(Sample { run: "b", first_value: 100 }) }
-    _ = output_of(ingest_a)
-    write_file("other.grid", Sample { first_value: 200 }.file())
-    before = output_of("s list")
-    finish = each("s publish a", "s recover")
-    simulate(() => { _ = run_command("s publish a") })
-
-    listed = output_of("s list")
-    if run_command("s ingest other.grid --tile 2").exit_code == 0 {
-      _ = output_of("s recover")
-      expect listed == before and output_of("s list") == before
-      return
-    }
-
-    _ = output_of(finish)
-    power_loss()
-    expect output_of("s slice --lat 10 --lon 180") == csv_header + "a,t,0,850,10,-180,0\n"
   })
 }
 
@@ -1312,7 +1061,7 @@ fn has_folder(run: Str) -> Bool {
   main_host().edit_disk((edit disk) => disk.is_folder("s/runs/{run}"))
 }
 
-fn delete_by_hand(folder: Path) {
+pub fn delete_by_hand(folder: Path) {
   main_host().run_function(() => io.remove_tree(folder) catch _ { panic("it can be deleted") })
 }
 
@@ -1391,7 +1140,7 @@ test "a removed run takes only its own input, and comes back as the one publishe
 }
 
 // A run of one value, whose commands have few file operations to interrupt.
-fn tiny(run: Str, value: Int) -> Sample {
+pub fn tiny(run: Str, value: Int) -> Sample {
   Sample { run, latitudes: [0], longitudes: [0], first_value: value }
 }
 
@@ -1759,24 +1508,8 @@ test "a dry run doesn't take a removal beside it for damage" with scenarios {
   })
 }
 
-fn link_by_hand(at: Path, target: Path) {
+pub fn link_by_hand(at: Path, target: Path) {
   main_host().run_function(() => put_link(at, target) catch _ { panic("it can be linked") })
-}
-
-test "an interrupted ingest ends the same, though a link that led nowhere now leads to its folder"
-    with scenarios {
-  with_tool(() => {
-    write_file("a.grid", tiny("a", 0).file())
-    _ = output_of("fresh ingest a.grid --tile 2")
-    publish_sample(tiny("b", 100))
-    link_by_hand("s/runs/b", "a")
-    simulate(() => { _ = run_command(ingest_a) })
-
-    // Once the ingest is done, the link protects its folder like any other.
-    refused = refusal("run a can't be ingested, since run b is read through a link to its folder")
-    if files_in("s/runs/a") != files_in("fresh/runs/a") { _ = output_of(ingest_a) }
-    expect run_command(ingest_a) == refused and files_in("s/runs/a") == files_in("fresh/runs/a")
-  })
 }
 
 test "a folder that was never a store has no run in a folder of other files" with scenarios {
@@ -1843,41 +1576,6 @@ test "with no catalog or ledger, what an interrupted ingest or removal left can 
     }
 
     expect files_in("s/runs").is_empty()
-  })
-}
-
-test "an ingest mends a run that an interrupted copy left a folder in" with scenarios {
-  with_tool(() => {
-    publish_sample(Sample {})
-    before = files_in("s")
-    write_file("s/runs/a/chunks/.rsync-partial/0", "AA")
-    remove_file("s/runs/a/manifest")
-    expect output_of(ingest_a) == "ingested a: 0 chunks written, 4 kept\n"
-    expect files_in("s") == before
-  })
-}
-
-test "an ingest that's interrupted as it clears its way does no harm, and ends the same"
-    with scenarios {
-  set_time_limit(120s)
-  with_tool(() => {
-    publish_sample(tiny("a", 0))
-    (before, slice) = (files_in("s"), output_of("s slice"))
-    is_whole = each(true, false)
-    delete_by_hand("s/runs/a")
-    write_file("s/runs/a/manifest", before["runs/a/manifest"])
-    if is_whole {
-      write_file("s/runs/a/chunks/.partial/0", before["runs/a/chunks/0"])
-      link_by_hand("s/runs/a/chunks/0", ".partial/0")
-    } else {
-      write_file("s/runs/a/{each("chunks", "chunks/0/0")}", "junk")
-    }
-
-    simulate(() => { _ = run_command(ingest_a) })
-    if is_whole { expect output_of("s slice") == slice }
-    _ = output_of(ingest_a)
-    power_loss()
-    expect files_in("s") == before
   })
 }
 
@@ -2020,22 +1718,5 @@ test "a Pacific run is sliced across the date line in both formats, damaged and 
     expect run_command("s slice")
       == refusal("chunk 7 of run pacific is missing or damaged: ingest the run again")
     expect output_of(ingest) == "ingested pacific: 1 chunks written, 7 kept\n"
-  })
-}
-
-test "after a killed remove, publishing the run that's still listed can make it the latest"
-    with scenarios {
-  with_tool(() => {
-    publish_first_and_its_correction()
-    before = files_in("s")
-    _ = output_of("s remove first")
-    for path, contents in before {
-      if path != "ledger" { write_file("s/{path}", contents) }
-    }
-
-    issued = "2027-01-06T00:00:00.000Z"
-    expect output_of("s list") == "first {issued}\ncorrected {issued} latest\n"
-    _ = output_of("s publish first")
-    expect output_of("s list") == "corrected {issued}\nfirst {issued} latest\n"
   })
 }
