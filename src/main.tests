@@ -7,6 +7,7 @@ import server/scenarios {
 }
 import ./by_hand { put_link }
 import ./samples { Sample }
+import ./commands/earlier_versions { catalog_of_four, write_old_store }
 
 // With tiles of 2 by 2, this run has four chunks.
 pub const ingest_a = "s ingest a.grid --tile 2"
@@ -215,7 +216,7 @@ fn History.note_new_catalog(edit self) {
   if read_file_bytes("s/catalog") is some(file) { @backups.push((file, listing)) }
 }
 
-fn expect_to_need_recover(arguments: Str) {
+pub fn expect_to_need_recover(arguments: Str) {
   before = files_in("s")
   ended = run_command(arguments)
   expect ended.exit_code == 1 and ended.stdout == "" and ended.stderr.contains("run recover")
@@ -381,7 +382,7 @@ test "whatever happens to the catalog, published runs keep their values and thei
   })
 }
 
-fn lose(path: Str) {
+pub fn lose(path: Str) {
   if each(true, false) { remove_file(path) } else { damage(path) }
 }
 
@@ -489,85 +490,6 @@ test "another store's catalog or ledger is never mixed with this one's" with sce
   })
 }
 
-fn write_old_run(run: Str, hour: Str, value: Str, checksum: Str, seal: Str) {
-  write_file("s/runs/{run}/chunks/0", value)
-  write_file("s/runs/{run}/manifest", concat([
-    "{seal}\n\{\"grid\":\{\"run\":\"{run}\",\"issued\":\"{hour}:00:00.000Z\",",
-    `"variables":["t"],"hours":[0.000000],"levels":[850.000000],"latitudes":[0.000000],`,
-    "\"longitudes\":[0.000000]},\"side\":256,\"checksums\":[{checksum}]}",
-  ]))
-}
-
-// The ticket's store, byte for byte as the program wrote it before it kept a ledger.
-fn write_old_store() {
-  write_old_run("first", "2027-01-06T00", "AAAA", "14934136162678488695", "40a83a2b6ef12a3b")
-  write_old_run("corrected", "2027-01-06T00", "CCCC", "54065402187114691", "0121e4ec9f83e769")
-  write_old_run("draft", "2027-01-06T06", "EEEE", "17614905367086330671", "cb4003f7ba85c57a")
-  write_old_run("overnight", "2027-01-05T18", "DDDD", "17717040085086810772", "3e4a87f8bc3f19cf")
-  write_file("s/catalog", concat([
-    "6974e9eb101929ef\n",
-    `{"entries":[`,
-    `{"run":"first","issued":"2027-01-06T00:00:00.000Z","fingerprint":4659037772734081595},`,
-    `{"run":"corrected","issued":"2027-01-06T00:00:00.000Z","fingerprint":81597973209016169}]}`,
-  ]))
-}
-
-fn write_other_input(run: Str) {
-  write_file("other.grid", concat([
-    "\{\"run\":\"{run}\",\"issued\":\"2027-01-06T00:00:00Z\",",
-    `"variables":["t"],"hours":[0],"levels":[850],"latitudes":[0],"longitudes":[0]}`,
-    "\nBBBB",
-  ]))
-}
-
-const old_list = "first 2027-01-06T00:00:00.000Z\ncorrected 2027-01-06T00:00:00.000Z latest\n"
-
-test "the ticket's cases" with scenarios {
-  with_tool(() => {
-    write_old_store()
-    expect output_of("s publish overnight") == "published overnight\n"
-
-    write_file("s/catalog", "garbage\n")
-    expect_to_need_recover("s list")
-    write_other_input("first")
-    expect_to_need_recover("s ingest other.grid")
-    expect output_of("s recover") == "recovered 3 published runs\n"
-    expect output_of("s list") == "overnight 2027-01-05T18:00:00.000Z\n{old_list}"
-
-    write_file("s/catalog", concat([
-      "a8f4da05014fc6e5\n",
-      `{"entries":[`,
-      `{"run":"first","issued":"2027-01-06T00:00:00.000Z","fingerprint":4659037772734081595}]}`,
-    ]))
-
-    write_other_input("corrected")
-    expect run_command("s ingest other.grid")
-      == refusal("run corrected is already published, from other input or with another --tile")
-    expect output_of("s recover") == "recovered 3 published runs\n"
-    expect output_of("s slice") == csv_header + "corrected,t,0,850,0,0,195.26274\n"
-  })
-}
-
-test "a store with no ledger answers as before, and any publish or recover protects it"
-    with scenarios {
-  with_tool(() => {
-    write_old_store()
-    write_other_input("first")
-    before = files_in("s")
-    expect output_of("s list") == old_list
-    expect output_of("s slice --run first") == csv_header + "first,t,0,850,0,0,12.078431\n"
-    expect run_command("s ingest other.grid").exit_code == 1
-    expect files_in("s") == before
-
-    (command, exit_code) = each(("s recover", 0), ("s publish first", 0), ("s publish typo", 1))
-    expect run_command(command).exit_code == exit_code
-    lose("s/catalog")
-    expect_to_need_recover("s ingest other.grid")
-    expect output_of("s recover") == "recovered 2 published runs\n"
-    expect output_of("s list") == old_list
-  })
-}
-
 test "a missing or older ledger is made up from the catalog" with scenarios {
   with_tool(() => {
     publish_sample(Sample {})
@@ -588,14 +510,6 @@ test "a store with neither a catalog nor a ledger has nothing published" with sc
     remove_file("s/catalog")
     expect output_of("s list") == ""
     expect output_of("s recover") == "recovered 0 published runs\n"
-  })
-}
-
-test "whatever fails, an earlier version's store keeps its runs as it gains a ledger"
-    with scenarios {
-  with_tool(() => {
-    write_old_store()
-    check_all_or_nothing("s publish overnight", reads: ["s list", "s slice"])
   })
 }
 
@@ -669,7 +583,7 @@ test "list --all adds the other runs that have files, in byte order" with scenar
   })
 }
 
-fn has_folder(run: Str) -> Bool {
+pub fn has_folder(run: Str) -> Bool {
   main_host().edit_disk((edit disk) => disk.is_folder("s/runs/{run}"))
 }
 
@@ -828,55 +742,6 @@ test "a slice is whole or finds no run, while that's removed and brought back" w
   })
 }
 
-// As the program wrote it before it could remove a run.
-const catalog_of_four = concat([
-  "347e1a01af5baf99\n",
-  `{"entries":[`,
-  `{"run":"first","issued":"2027-01-06T00:00:00.000Z","fingerprint":4659037772734081595},`,
-  `{"run":"corrected","issued":"2027-01-06T00:00:00.000Z","fingerprint":81597973209016169},`,
-  `{"run":"overnight","issued":"2027-01-05T18:00:00.000Z","fingerprint":4488549481008011727},`,
-  `{"run":"typo","issued":"2072-01-06T06:00:00.000Z","fingerprint":1462413756930079958}]}`,
-])
-
-test "the cases of the ticket for remove and prune" with scenarios {
-  with_tool(() => {
-    write_old_store()
-    write_old_run("draft", "2027-01-05T06", "EEEE", "17614905367086330671", "8e7b82f5f376f3e3")
-    write_old_run("typo", "2072-01-06T06", "BBBB", "10109141728626873236", "144b899050763cd6")
-    write_file("s/catalog", catalog_of_four)
-    if each(true, false) { write_file("s/ledger", catalog_of_four) }
-
-    expect output_of("s remove typo") == "removed typo\n"
-    before = files_in("s")
-    expect output_of("s prune --keep 1 --dry-run") == "would remove overnight\nwould remove first\n"
-    expect files_in("s") == before
-    expect output_of("s prune --keep 1") == "removed overnight\nremoved first\n"
-    write_file("s/catalog", catalog_of_four)
-    expect output_of("s recover") == "recovered 1 published runs\n"
-    expect run_command("s slice --run overnight") == refusal("run overnight was removed")
-
-    axes = `"variables":["t"],"hours":[0],"levels":[850],"latitudes":[0],"longitudes":[0]}`
-    write_file("other.grid", `{"run":"typo","issued":"2027-01-06T06:00:00Z",` + axes + "\nBBBB")
-    expect run_command("s ingest other.grid") == refusal(
-      "run typo was removed, but had been published from other input or with another --tile"
-    )
-    expect not ["typo", "overnight", "first"].any(run => has_folder(run))
-    write_file("first.grid", `{"run":"first","issued":"2027-01-06T00:00:00Z",` + axes + "\nAAAA")
-    expect output_of("s ingest first.grid") == "ingested first: 1 chunks written, 0 kept\n"
-    expect output_of("s prune --keep 1") == ""
-    expect output_of("s list --all")
-      == "corrected 2027-01-06T00:00:00.000Z latest\ndraft unpublished\nfirst unpublished\n"
-  })
-}
-
-test "a catalog with no removals is saved as earlier versions saved it" with scenarios {
-  with_tool(() => {
-    write_file("s/ledger", catalog_of_four)
-    _ = output_of("s recover")
-    expect files_in("s")["catalog"] == catalog_of_four
-  })
-}
-
 test "a prune has to keep a run, and may have nothing to do" with scenarios {
   with_tool(() => {
     expect run_command("s prune --keep 1") == refusal("\"s\": no such file or folder")
@@ -1008,7 +873,7 @@ test "a prune and another command at once act as if one ran after the other" wit
   })
 }
 
-fn no_whole_run(latest: Str) -> CommandResult {
+pub fn no_whole_run(latest: Str) -> CommandResult {
   refusal("no run that this prune would keep is whole: ingest run {latest} again, or remove it")
 }
 
@@ -1233,54 +1098,5 @@ test "commands take turns, whether or not the store's path ends in /." with scen
     _ = output_of("s ingest b.grid")
     check_concurrent(first, second)
     expect run_command("s/. recover").exit_code == 0
-  })
-}
-
-// Writes a run of two chunks, byte for byte as the ticket has it.
-fn write_ticket_run(run: Str, hour: Str, chunks: [Str], checksums: Str, seal: Str) {
-  for number, chunk in chunks { write_file("s/runs/{run}/chunks/{number}", chunk) }
-  write_file("s/runs/{run}/manifest", concat([
-    "{seal}\n\{\"grid\":\{\"run\":\"{run}\",\"issued\":\"2027-01-07T{hour}:00:00.000Z\",",
-    `"variables":["t"],"hours":[0.000000,1.000000],"levels":[850.000000],"latitudes":[0.000000],`,
-    "\"longitudes\":[0.000000]},\"side\":256,\"checksums\":[{checksums}]}",
-  ]))
-}
-
-fn write_ticket_input(run: Str, hour: Str, values: Str) {
-  write_file("{run}.grid", concat([
-    "\{\"run\":\"{run}\",\"issued\":\"2027-01-07T{hour}:00:00Z\",",
-    `"variables":["t"],"hours":[0,1],"levels":[850],"latitudes":[0],"longitudes":[0]}`,
-    "\n{values}",
-  ]))
-}
-
-const catalog_of_three = concat([
-  "c84ac25ca394656b\n",
-  `{"entries":[`,
-  `{"run":"early","issued":"2027-01-07T00:00:00.000Z","fingerprint":16890462875242213753},`,
-  `{"run":"morning","issued":"2027-01-07T06:00:00.000Z","fingerprint":13039218434529993702},`,
-  `{"run":"noon","issued":"2027-01-07T12:00:00.000Z","fingerprint":11453571317233505146}]}`,
-])
-
-test "the cases of the ticket for pruning and mending a damaged store" with scenarios {
-  (a, b, c) = ("14934136162678488695", "10109141728626873236", "54065402187114691")
-  with_tool(() => {
-    for name in ["catalog", "ledger"] { write_file("s/{name}", catalog_of_three) }
-    write_ticket_run("early", "00", ["AAAA", "BBBB"], "{a},{b}", "ea66fa7edabc3179")
-    write_ticket_run("morning", "06", ["BBBB", "CCCC"], "{b},{c}", "b4f49c14dae2a3e6")
-    write_ticket_run("noon", "12", ["CCCC", "XXXX"], "{c},{a}", "9ef3426ded4e537a")
-    expect run_command("s prune --keep 1") == no_whole_run("noon")
-    expect run_command("s prune --keep 1 --dry-run") == no_whole_run("noon")
-    expect output_of("s prune --keep 2") == "removed early\n"
-
-    write_ticket_input("noon", "12", "CCCCAAAA")
-    write_file("s/runs/noon/manifest", "cut short")
-    write_file("s/runs/noon/chunks/.rsync-partial/1", "AA")
-    expect output_of("s ingest noon.grid") == "ingested noon: 1 chunks written, 1 kept\n"
-    expect output_of("s/. prune --keep 1") == "removed morning\n"
-
-    write_ticket_input("early", "00", "AAAABBBB")
-    write_file("fresh/runs/early/chunks", "not a folder")
-    expect output_of("fresh ingest early.grid") == "ingested early: 2 chunks written, 0 kept\n"
   })
 }
