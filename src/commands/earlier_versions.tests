@@ -6,47 +6,34 @@ import ../main {
   with_tool,
 }
 
-fn write_old_run(run: Str, hour: Str, value: Str, checksum: Str, seal: Str) {
-  write_file("s/runs/{run}/chunks/0", value)
+// A run has one point, and a value at each hour from 0. Each value is four letters, and is a chunk.
+// `issued` is a date and an hour.
+fn write_old_run(run: Str, issued: Str, values: [Str], checksums: Str, seal: Str) {
+  for number, value in values { write_file("s/runs/{run}/chunks/{number}", value) }
+  hours = List.filled_by(values.size, hour => "{hour}.000000").join(",")
   write_file("s/runs/{run}/manifest", concat([
-    "{seal}\n\{\"grid\":\{\"run\":\"{run}\",\"issued\":\"{hour}:00:00.000Z\",",
-    `"variables":["t"],"hours":[0.000000],"levels":[850.000000],"latitudes":[0.000000],`,
-    "\"longitudes\":[0.000000]},\"side\":256,\"checksums\":[{checksum}]}",
-  ]))
-}
-
-// Writes a run of two chunks, byte for byte as the ticket has it.
-fn write_ticket_run(run: Str, hour: Str, chunks: [Str], checksums: Str, seal: Str) {
-  for number, chunk in chunks { write_file("s/runs/{run}/chunks/{number}", chunk) }
-  write_file("s/runs/{run}/manifest", concat([
-    "{seal}\n\{\"grid\":\{\"run\":\"{run}\",\"issued\":\"2027-01-07T{hour}:00:00.000Z\",",
-    `"variables":["t"],"hours":[0.000000,1.000000],"levels":[850.000000],"latitudes":[0.000000],`,
+    "{seal}\n\{\"grid\":\{\"run\":\"{run}\",\"issued\":\"{issued}:00:00.000Z\",",
+    "\"variables\":[\"t\"],\"hours\":[{hours}],\"levels\":[850.000000],\"latitudes\":[0.000000],",
     "\"longitudes\":[0.000000]},\"side\":256,\"checksums\":[{checksums}]}",
   ]))
 }
 
-fn write_other_input(run: Str) {
-  write_file("other.grid", concat([
-    "\{\"run\":\"{run}\",\"issued\":\"2027-01-06T00:00:00Z\",",
-    `"variables":["t"],"hours":[0],"levels":[850],"latitudes":[0],"longitudes":[0]}`,
-    "\nBBBB",
-  ]))
-}
-
-fn write_ticket_input(run: Str, hour: Str, values: Str) {
-  write_file("{run}.grid", concat([
-    "\{\"run\":\"{run}\",\"issued\":\"2027-01-07T{hour}:00:00Z\",",
-    `"variables":["t"],"hours":[0,1],"levels":[850],"latitudes":[0],"longitudes":[0]}`,
-    "\n{values}",
+// Writes the input for such a run as in.grid.
+fn write_input(run: Str, issued: Str, values: [Str]) {
+  hours = List.filled_by(values.size, hour => "{hour}").join(",")
+  write_file("in.grid", concat([
+    "\{\"run\":\"{run}\",\"issued\":\"{issued}:00:00Z\",\"variables\":[\"t\"],",
+    "\"hours\":[{hours}],\"levels\":[850],\"latitudes\":[0],\"longitudes\":[0]}\n",
+    values.join(""),
   ]))
 }
 
 // As the program wrote it before it kept a ledger. Of its four runs, two are published.
 pub fn write_old_store() {
-  write_old_run("first", "2027-01-06T00", "AAAA", "14934136162678488695", "40a83a2b6ef12a3b")
-  write_old_run("corrected", "2027-01-06T00", "CCCC", "54065402187114691", "0121e4ec9f83e769")
-  write_old_run("draft", "2027-01-06T06", "EEEE", "17614905367086330671", "cb4003f7ba85c57a")
-  write_old_run("overnight", "2027-01-05T18", "DDDD", "17717040085086810772", "3e4a87f8bc3f19cf")
+  write_old_run("first", "2027-01-06T00", ["AAAA"], "14934136162678488695", "40a83a2b6ef12a3b")
+  write_old_run("corrected", "2027-01-06T00", ["CCCC"], "54065402187114691", "0121e4ec9f83e769")
+  write_old_run("draft", "2027-01-06T06", ["EEEE"], "17614905367086330671", "cb4003f7ba85c57a")
+  write_old_run("overnight", "2027-01-05T18", ["DDDD"], "17717040085086810772", "3e4a87f8bc3f19cf")
   write_file("s/catalog", concat([
     "6974e9eb101929ef\n",
     `{"entries":[`,
@@ -61,17 +48,17 @@ test "a store with no ledger answers as before, and any publish or recover prote
     with scenarios {
   with_tool(() => {
     write_old_store()
-    write_other_input("first")
+    write_input("first", "2027-01-06T00", ["BBBB"])
     before = files_in("s")
     expect output_of("s list") == old_list
     expect output_of("s slice --run first") == csv_header + "first,t,0,850,0,0,12.078431\n"
-    expect run_command("s ingest other.grid").exit_code == 1
+    expect run_command("s ingest in.grid").exit_code == 1
     expect files_in("s") == before
 
     (command, exit_code) = each(("s recover", 0), ("s publish first", 0), ("s publish typo", 1))
     expect run_command(command).exit_code == exit_code
     lose("s/catalog")
-    expect_to_need_recover("s ingest other.grid")
+    expect_to_need_recover("s ingest in.grid")
     expect output_of("s recover") == "recovered 2 published runs\n"
     expect output_of("s list") == old_list
   })
@@ -93,8 +80,8 @@ test "an old store gains a ledger, and then survives a damaged catalog and an ol
 
     write_file("s/catalog", "garbage\n")
     expect_to_need_recover("s list")
-    write_other_input("first")
-    expect_to_need_recover("s ingest other.grid")
+    write_input("first", "2027-01-06T00", ["BBBB"])
+    expect_to_need_recover("s ingest in.grid")
     expect output_of("s recover") == "recovered 3 published runs\n"
     expect output_of("s list") == "overnight 2027-01-05T18:00:00.000Z\n{old_list}"
 
@@ -104,8 +91,8 @@ test "an old store gains a ledger, and then survives a damaged catalog and an ol
       `{"run":"first","issued":"2027-01-06T00:00:00.000Z","fingerprint":4659037772734081595}]}`,
     ]))
 
-    write_other_input("corrected")
-    expect run_command("s ingest other.grid")
+    write_input("corrected", "2027-01-06T00", ["BBBB"])
+    expect run_command("s ingest in.grid")
       == refusal("run corrected is already published, from other input or with another --tile")
     expect output_of("s recover") == "recovered 3 published runs\n"
     expect output_of("s slice") == csv_header + "corrected,t,0,850,0,0,195.26274\n"
@@ -134,8 +121,8 @@ test "runs that are removed or pruned from an old store stay removed, and keep t
     with scenarios {
   with_tool(() => {
     write_old_store()
-    write_old_run("draft", "2027-01-05T06", "EEEE", "17614905367086330671", "8e7b82f5f376f3e3")
-    write_old_run("typo", "2072-01-06T06", "BBBB", "10109141728626873236", "144b899050763cd6")
+    write_old_run("draft", "2027-01-05T06", ["EEEE"], "17614905367086330671", "8e7b82f5f376f3e3")
+    write_old_run("typo", "2072-01-06T06", ["BBBB"], "10109141728626873236", "144b899050763cd6")
     write_file("s/catalog", catalog_of_four)
     if each(true, false) { write_file("s/ledger", catalog_of_four) }
 
@@ -148,14 +135,13 @@ test "runs that are removed or pruned from an old store stay removed, and keep t
     expect output_of("s recover") == "recovered 1 published runs\n"
     expect run_command("s slice --run overnight") == refusal("run overnight was removed")
 
-    axes = `"variables":["t"],"hours":[0],"levels":[850],"latitudes":[0],"longitudes":[0]}`
-    write_file("other.grid", `{"run":"typo","issued":"2027-01-06T06:00:00Z",` + axes + "\nBBBB")
-    expect run_command("s ingest other.grid") == refusal(
+    write_input("typo", "2027-01-06T06", ["BBBB"])
+    expect run_command("s ingest in.grid") == refusal(
       "run typo was removed, but had been published from other input or with another --tile"
     )
     expect not ["typo", "overnight", "first"].any(run => has_folder(run))
-    write_file("first.grid", `{"run":"first","issued":"2027-01-06T00:00:00Z",` + axes + "\nAAAA")
-    expect output_of("s ingest first.grid") == "ingested first: 1 chunks written, 0 kept\n"
+    write_input("first", "2027-01-06T00", ["AAAA"])
+    expect output_of("s ingest in.grid") == "ingested first: 1 chunks written, 0 kept\n"
     expect output_of("s prune --keep 1") == ""
     expect output_of("s list --all")
       == "corrected 2027-01-06T00:00:00.000Z latest\ndraft unpublished\nfirst unpublished\n"
@@ -175,21 +161,21 @@ test "an old store with a damaged run is pruned only as far as is safe, until th
   (a, b, c) = ("14934136162678488695", "10109141728626873236", "54065402187114691")
   with_tool(() => {
     for name in ["catalog", "ledger"] { write_file("s/{name}", catalog_of_three) }
-    write_ticket_run("early", "00", ["AAAA", "BBBB"], "{a},{b}", "ea66fa7edabc3179")
-    write_ticket_run("morning", "06", ["BBBB", "CCCC"], "{b},{c}", "b4f49c14dae2a3e6")
-    write_ticket_run("noon", "12", ["CCCC", "XXXX"], "{c},{a}", "9ef3426ded4e537a")
+    write_old_run("early", "2027-01-07T00", ["AAAA", "BBBB"], "{a},{b}", "ea66fa7edabc3179")
+    write_old_run("morning", "2027-01-07T06", ["BBBB", "CCCC"], "{b},{c}", "b4f49c14dae2a3e6")
+    write_old_run("noon", "2027-01-07T12", ["CCCC", "XXXX"], "{c},{a}", "9ef3426ded4e537a")
     expect run_command("s prune --keep 1") == no_whole_run("noon")
     expect run_command("s prune --keep 1 --dry-run") == no_whole_run("noon")
     expect output_of("s prune --keep 2") == "removed early\n"
 
-    write_ticket_input("noon", "12", "CCCCAAAA")
+    write_input("noon", "2027-01-07T12", ["CCCC", "AAAA"])
     write_file("s/runs/noon/manifest", "cut short")
     write_file("s/runs/noon/chunks/.rsync-partial/1", "AA")
-    expect output_of("s ingest noon.grid") == "ingested noon: 1 chunks written, 1 kept\n"
+    expect output_of("s ingest in.grid") == "ingested noon: 1 chunks written, 1 kept\n"
     expect output_of("s/. prune --keep 1") == "removed morning\n"
 
-    write_ticket_input("early", "00", "AAAABBBB")
+    write_input("early", "2027-01-07T00", ["AAAA", "BBBB"])
     write_file("fresh/runs/early/chunks", "not a folder")
-    expect output_of("fresh ingest early.grid") == "ingested early: 2 chunks written, 0 kept\n"
+    expect output_of("fresh ingest in.grid") == "ingested early: 2 chunks written, 0 kept\n"
   })
 }
