@@ -1,5 +1,4 @@
-// An ingest keeps the intact chunks and redoes the rest, and never changes a published run's
-// values.
+// An ingest keeps the intact chunks and redoes the rest. It never changes a published value.
 import server/scenarios { main_host, power_loss, remove_file, run_command, write_file }
 import ../main {
   damage, delete_by_hand, files_in, ingest_a, link_by_hand, output_of, publish_sample, refusal,

@@ -1,5 +1,5 @@
 // A slice has exactly the points in its box, with the values that were ingested, or else it fails.
-import server/scenarios { read_file_bytes, run_command, write_file }
+import server/scenarios { CommandResult, read_file_bytes, run_command, write_file }
 import ../main {
   bytes_of, csv_header, damage, delete_by_hand, files_in, ingest_a, output_of, publish_sample,
   refusal, with_tool,
@@ -39,6 +39,25 @@ test "a repeated --variable gives each one once, in the run's order" with scenar
     query = names.words().map(name => "--variable {name}").join(" ")
     expect output_of("s slice {query}") == csv_header + "a,wind,0,850,0,0,0\na,rain,0,850,0,0,2\n"
     expect run_command("s slice {query} --variable snow") == refusal("run a has no variable snow")
+  })
+}
+
+test "any other option is refused if it's repeated" with scenarios {
+  with_tool(() => {
+    publish_sample(Sample { hours: [0, 6], levels: [850, 500] })
+    (option, first, second) = each(
+      ("--lon", "60:180", "-180:-60"),
+      ("--lat", "0", "10"),
+      ("--hours", "0", "6"),
+      ("--levels", "850", "500"),
+      ("--run", "b", "a"),
+      ("--margin", "0", "1"),
+    )
+
+    expect run_command("s slice {option} {first} {option} {second}") == CommandResult {
+      exit_code: 2,
+      stderr: "gridstore: {option} was given twice (see --help)\n",
+    }
   })
 }
 
