@@ -1,17 +1,12 @@
 import file_details
 import io
 import system { FakeDisk }
-import ./by_hand { put_file, put_folder, put_link, tree }
-import ./grids { RunName }
+import ./by_hand { put_folder, put_link, tree }
 import ./publish
+import ./sample_store { Obstacle, Spot, ingest_sample, put_in_the_way }
 import ./samples { Sample }
 
 with Fs, Disk, FileInfo, FileControl = FakeDisk.new()
-
-fn ingest_sample(name: RunName, first_value: Int) {
-  io.save("in.grid", Sample { run: name, first_value }.file())
-  _ = ingest(Store("s"), run_files.open("in.grid"), 2)
-}
 
 // Returns the files that a slice of run a reads.
 fn files_of_a() -> List<List<u8>> {
@@ -59,46 +54,7 @@ test "an ingest refuses a folder that a published run was moved to and is linked
   expect tree("s") == before
 }
 
-table Spot    | path: Str {
-  manifest    | "manifest"
-  chunks      | "chunks"
-  first_chunk | "chunks/0"
-  last_chunk  | "chunks/3"
-  look_alike  | "chunks/01"
-  extra_chunk | "chunks/4"
-  stray       | "chunks/.stray"
-}
-
-table Target   | path: Str {
-  nowhere      | "nowhere"
-  own_folder   | "."
-  above        | ".."
-  first_chunk  | "0"
-  look_alike   | "01"
-  second_chunk | "1"
-  stray        | ".stray"
-  other_run    | "/here/s/runs/b/chunks"
-  other_chunk  | "/here/s/runs/b/chunks/0"
-  outside      | "/here/in.grid"
-}
-
-type Obstacle = nothing | file | folder | pipe | link(Target)
 type Obstacles = List<(Spot, Obstacle)> where it.size <= 4
-
-fn put_in_the_way(spot: Spot, obstacle: Obstacle) {
-  is_among_chunks = spot.path.starts_with("chunks/")
-  if is_among_chunks and io.stat_no_follow("s/runs/a/chunks")?.kind != :folder { return }
-
-  at = system.any_path("s/runs/a/{spot.path}")
-  io.remove_tree(at)
-  match obstacle {
-    :nothing => {}
-    :file => put_file(at, "junk")
-    :folder => put_folder(at)
-    :pipe => file_details.make_pipe(at, 0o666)
-    :link(target) => put_link(at, system.any_path(target.path))
-  }
-}
 
 test "whatever is in the way, an ingest keeps the intact chunks and ends with the run's files" (
   obstacles: Obstacles,
@@ -108,7 +64,7 @@ test "whatever is in the way, an ingest keeps the intact chunks and ends with th
   ingest_sample("a", 0)
   if is_published { publish.publish(Store("s"), "a") }
   healthy = tree("s")
-  for (spot, obstacle) in obstacles { put_in_the_way(spot, obstacle) }
+  for (spot, obstacle) in obstacles { put_in_the_way("a", spot, obstacle) }
   before = tree("s")
   if is_published {
     expect ingest_sample("a", 200) fails Problem.already_published("a")

@@ -1,23 +1,20 @@
 import system { FakeDisk }
 import tasks
-import ./by_hand { put_file, put_folder, put_link, tree }
+import ./by_hand { put_link, tree }
 import ./catalog
 import ./ingest
 import ./publish
 import ./run_files
+import ./sample_store {
+  NeededSpot, Obstacle, Spot, Target, ingest_and_publish, ingest_sample, put_in_the_way,
+}
 import ./samples { Sample }
 
 with Fs, Disk, FileInfo, FileControl = FakeDisk.new()
 
-fn add_run(name: RunName, is_published: Bool = true) {
-  io.save("in.grid", Sample { run: name }.file())
-  _ = ingest.ingest(Store("s"), run_files.open("in.grid"), 2)
-  if is_published { publish.publish(Store("s"), name) }
-}
-
 test "of a link, only the link goes" {
-  add_run("a")
-  add_run("b", each(true, false))
+  ingest_and_publish("a")
+  if each(true, false) { ingest_and_publish("b") } else { ingest_sample("b") }
   io.make_folders("outside/chunks")
   io.save("outside/chunks/0", "kept")
   match each(0..10) {
@@ -41,7 +38,7 @@ test "of a link, only the link goes" {
 }
 
 test "a run that was moved and linked to isn't deleted under its folder's name" {
-  add_run("a")
+  ingest_and_publish("a")
   io.rename("s/runs/a", "s/runs/moved")
   put_link("s/runs/between", "moved")
   put_link("s/runs/a", "between")
@@ -56,7 +53,7 @@ test "a run that was moved and linked to isn't deleted under its folder's name" 
 }
 
 test "a link that a slice is reading through stays until the slice is over" {
-  add_run("a")
+  ingest_and_publish("a")
   io.rename("s/runs/a", "s/runs/moved")
   put_link("s/runs/a", "moved")
   _ = tasks.all(
@@ -76,22 +73,14 @@ test "a link that a slice is reading through stays until the slice is over" {
 
 test "a prune goes on past a batch, in order" {
   names: List<RunName> = ["e", "d", "c", "b", "a"]
-  for name in names { add_run(name) }
+  for name in names { ingest_and_publish(name) }
   var removed = List<RunName>()
   prune(Store("s"), 1, each(1..=5), name => removed.push(name))
   expect removed == names[..4] and io.list_names("s/runs") == ["a"]
   expect Store("s").runs_marked_removing().is_empty()
 }
 
-table RunPart | path: Str {
-  manifest    | "manifest"
-  chunks      | "chunks"
-  first_chunk | "chunks/0"
-  last_chunk  | "chunks/3"
-}
-
-type Damage = deleted | garbled | folder | dangling_link | link_out
-type Condition = whole | gone | other_input | damaged(RunPart, Damage)
+type Condition = whole | gone | other_input | damaged(NeededSpot, Obstacle)
 
 fn put_in(condition: Condition, name: RunName) {
   folder: Path = "s/runs/{name}"
@@ -104,16 +93,7 @@ fn put_in(condition: Condition, name: RunName) {
       io.remove_tree(folder)
       io.rename("elsewhere/runs/{name}", folder)
     }
-    :damaged(part, damage) => {
-      path = folder.inside(part.path) else panic("it's a relative path")
-      match damage {
-        :deleted => io.remove_tree(path)
-        :garbled => put_file(path, "garbled")
-        :folder => put_folder(path)
-        :dangling_link => put_link(path, "nowhere")
-        :link_out => put_link(path, "../../..")
-      }
-    }
+    :damaged(spot, obstacle) => put_in_the_way(name, spot, obstacle)
   }
 }
 
@@ -125,7 +105,7 @@ test "a prune takes runs off the list just when one that it keeps is whole" (
   batch_size: OneToFour,
 ) {
   names: List<RunName> = ["d", "c", "b", "a"]
-  for name in names { add_run(name) }
+  for name in names { ingest_and_publish(name) }
   for at, name in names { put_in(conditions[at], name) }
   before = tree("s")
   if keep == 4 or conditions[4 - keep..].has(:whole) {
@@ -137,8 +117,17 @@ test "a prune takes runs off the list just when one that it keeps is whole" (
   }
 }
 
+test "whatever is in place of a file that a run needs, a prune finds that it isn't whole" {
+  for name in ["b", "a"] { ingest_and_publish(name) }
+  obstacle: Obstacle = each(:nothing, :file, :folder, :pipe, :link(each(Target.all)))
+  put_in_the_way("a", each(Spot.all.filter(spot => spot.is_needed)), obstacle)
+  before = tree("s")
+  expect prune(Store("s"), 1, report: _ => {}) fails Problem.no_whole_run("a")
+  expect tree("s") == before
+}
+
 test "a prune notices damage that came while it waited for its turn" {
-  for name in ["b", "a"] { add_run(name) }
+  for name in ["b", "a"] { ingest_and_publish(name) }
   _ = tasks.all(
     () => {
       _lock = if each(true, false) { Store("s").run("b").lock() } else { Store("s").lock_records() }
@@ -153,7 +142,7 @@ test "a prune notices damage that came while it waited for its turn" {
 }
 
 test "a run that's read through a link keeps its chunks when its manifest is damaged" {
-  add_run("a")
+  ingest_and_publish("a")
   io.rename("s/runs/a", "s/runs/x")
   put_link("s/runs/a", "x")
   io.save("s/runs/x/manifest", "cut short")
@@ -166,7 +155,7 @@ test "a run that's read through a link keeps its chunks when its manifest is dam
 }
 
 test "a folder that a published run's link passes through isn't removed" {
-  add_run("a")
+  ingest_and_publish("a")
   io.make_folders("s/runs/x")
   io.rename("s/runs/a", "s/runs/y")
   put_link("s/runs/x/hop", "../y")
@@ -235,14 +224,17 @@ type Command = ingest | remove | prune | dry_run
 
 test "a name is refused just when a published run's link needs it, and then nothing changes" (
   places: Places,
-  lost: RunPart?,
+  lost: NeededSpot?,
   neighbor: Neighbor,
   command: Command,
 ) {
   name: RunName = "{neighbor.name}"
-  add_run(name)
-  for other in ["x", "y", "z", "a", "last"].filter(other => other != name) { add_run(other) }
-  if lost is some(part) { put_in(:damaged(part, :deleted), "a") }
+  ingest_and_publish(name)
+  for other in ["x", "y", "z", "a", "last"].filter(other => other != name) {
+    ingest_and_publish(other)
+  }
+
+  if lost is some(spot) { put_in_the_way("a", spot, :nothing) }
   move_a(places)
   io.save("in.grid", Sample { run: name }.file())
 
@@ -272,7 +264,7 @@ test "a name is refused just when a published run's link needs it, and then noth
 }
 
 test "a run's link counts even if it was made for another run, whose own link loops" {
-  for name in ["x", "y", "a"] { add_run(name) }
+  for name in ["x", "y", "a"] { ingest_and_publish(name) }
   move_a([
     Place { owner: :y, depth: :at_name, spelling: :by_way_of(:y) },
     Place { owner: :x, depth: :in_folder, spelling: :relative },
@@ -282,23 +274,23 @@ test "a run's link counts even if it was made for another run, whose own link lo
 }
 
 test "a link blocks nothing if it leads nowhere, or if its damaged run isn't published" {
-  add_run("x")
+  ingest_and_publish("x")
   is_published = each(true, false)
-  add_run("a", is_published)
+  if is_published { ingest_and_publish("a") } else { ingest_sample("a") }
   io.save("s/runs/x/notes", "")
   put_link("s/runs/x/loop", "../a")
   put_link(
     "s/runs/a",
     if is_published { each("x/none", "x/notes", "x/loop", "/s/runs/x") } else { "x" },
   )
-  add_run("x")
+  ingest_and_publish("x")
   remove(Store("s"), "x")
   expect io.list_names("s/runs") == ["a"]
 }
 
 test "a removal refuses a name that a run came to need while it waited" {
-  for name in ["x", "y"] { add_run(name) }
-  add_run("a", is_published: false)
+  for name in ["x", "y"] { ingest_and_publish(name) }
+  ingest_sample("a")
   io.rename("s/runs/a", "s/runs/moved")
   put_link("s/runs/x/hop", "../moved")
   put_link("s/runs/a", "x/hop")
@@ -316,7 +308,7 @@ test "a removal refuses a name that a run came to need while it waited" {
 }
 
 test "a prune changes nothing if a name in a later batch is needed" {
-  for name in ["y", "x", "a"] { add_run(name) }
+  for name in ["y", "x", "a"] { ingest_and_publish(name) }
   io.rename("s/runs/a", "s/runs/x/moved")
   put_link("s/runs/a", "x/moved")
   before = tree("s")
@@ -344,9 +336,9 @@ test "with no catalog or ledger, a link is still listed, and only the link goes"
 }
 
 test "a run's link counts while either the catalog or the ledger has the run" {
-  add_run("b")
+  ingest_and_publish("b")
   before_publish = io.read("s/catalog")
-  add_run("a")
+  ingest_and_publish("a")
   after_publish = io.read("s/catalog")
   if each(true, false) {
     io.save("s/catalog", before_publish)
@@ -359,16 +351,16 @@ test "a run's link counts while either the catalog or the ledger has the run" {
   io.save("s/runs/x/notes", "")
   put_link("s/runs/a", "x")
   expect remove(Store("s"), "x") fails Problem.shares_folder("x", "a")
-  expect add_run("x") fails Problem.would_overwrite("x", "a")
+  expect ingest_and_publish("x") fails Problem.would_overwrite("x", "a")
 }
 
 test "an unpublished run's link keeps its folder from a removal, but not from an ingest" {
-  add_run("a", is_published: false)
+  ingest_sample("a")
   io.rename("s/runs/a", "s/runs/x")
   for link in ["a", "second"] { put_link("s/runs/{link}", "x") }
   name: RunName = each("x", "second")
   expect remove(Store("s"), name) fails Problem.shares_folder(name, "a")
 
-  add_run("x", is_published: false)
+  ingest_sample("x")
   remove(Store("s"), name)
 }
