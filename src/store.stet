@@ -53,7 +53,7 @@ fn run_names_in(folder: Path) -> List<RunName> {
 
 fn Run.is_link(self) -> Bool { io.stat_no_follow(@folder)?.kind == :link }
 
-// True of the ways that a link fails if it dangles, loops, leaves its folder or leads to a file.
-fn is_dead_end(problem: io.Error) -> Bool {
-  problem.reason is :missing | :invalid | :denied | :not_folder
+// Returns none if `follow` meets a link that dangles, loops, leaves its folder or leads to a file.
+fn unless_dead_end<T>(follow: fn() -> T? fails io.Error) -> T? {
+  follow() catch io.Error { reason: :missing | :invalid | :denied | :not_folder, .. } { none }
 }

@@ -72,18 +72,20 @@ spec fn was_not_plain(path: Path) -> Bool {
   any io.stat_no_follow(seen) returned some(found) { seen == path and found.kind != :file }
 }
 
+// Returns what kind of thing the runtime finds at the path, which may be a link.
 fn Run.leads_to(self, path: Path) -> system.FileKind? {
-  // The runtime would refuse a link that plainly leaves, but it would log advice on allowing it.
-  if io.stat_no_follow(path)?.kind == :link {
-    target = file_details.link_target(path)
-    is_elsewhere = target.starts_with("/") and not target.contains("/{@name}/")
-    if is_elsewhere or target.starts_with("../") { return none }
-  }
+  is_link = io.stat_no_follow(path)?.kind == :link
+  if is_link and @is_sure_to_be_denied(file_details.link_target(path)) { return none }
 
-  io.stat(path)?.kind catch problem {
-    if not is_dead_end(problem) { fail problem }
-    none
-  }
+  unless_dead_end(() => io.stat(path)?.kind)
+}
+
+// The runtime denies a link that leaves its folder, and logs advice on allowing it, which would
+// mislead in an ingest that goes on to succeed. So a link isn't tried if its text shows that it
+// leaves: it starts by going up, or it's an absolute path without /NAME/, which every path into
+// runs/NAME/ has. Any other is left for the runtime to judge.
+fn Run.is_sure_to_be_denied(self, target: [u8]) -> Bool {
+  target.starts_with("../") or (target.starts_with("/") and not target.contains("/{@name}/"))
 }
 
 // A stray may be a killed ingest's temporary file, or one of the last chunks of an earlier and

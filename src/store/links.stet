@@ -39,10 +39,7 @@ fn parent_of(absolute: Str) -> Text { absolute.cut_last('/').0 }
 // A link may spell the store's path through another link, and slices that are given that spelling
 // follow it. The limits deny this look unless the path leads into the store.
 fn Store.has_runs_at(self, absolute: Str) -> Bool {
-  io.is_same_file(system.any_path(absolute), @runs_folder()) catch problem {
-    if not is_dead_end(problem) { fail problem }
-    false
-  }
+  unless_dead_end<Bool>(() => io.is_same_file(system.any_path(absolute), @runs_folder())) == true
 }
 
 // The link of `run` reaches a folder in or through `name`.
@@ -52,12 +49,7 @@ pub data Need { name: RunName, run: RunName }
 fn Store.needs(self, names: [RunName]) -> List<Need> {
   var needs = List<Need>()
   for other in @linked_runs() {
-    passed = @route_to(other) catch problem {
-      if not is_dead_end(problem) { fail problem }
-      none
-    }
-
-    steps = passed else continue
+    steps = unless_dead_end(() => @route_to(other)) else continue
     for name in names.filter(name => name != other.name) {
       found = io.stat_no_follow(@run(name).folder) else continue
       if steps.any(step => step.is_same_file(found)) { needs.push(Need { name, run: other.name }) }
@@ -87,11 +79,7 @@ pub fn Store.check_not_shared(self, names: [RunName]) {
   // A run that has its manifest keeps the folder that it's in, even if it isn't published.
   for other in @linked_runs().filter(run => run.can_be_locked()) {
     for name in names.filter(name => name != other.name) {
-      is_shared = io.is_within(other.folder, @run(name).folder) catch problem {
-        if not is_dead_end(problem) { fail problem }
-        false
-      }
-
+      is_shared = unless_dead_end<Bool>(() => io.is_within(other.folder, @run(name).folder)) == true
       if is_shared { fail Problem.shares_folder(name, other.name) }
     }
   }

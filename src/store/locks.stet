@@ -32,10 +32,10 @@ pub fn Run.lock_if_there(self) -> io.Lock? {
 pub fn Run.can_be_locked(self) -> Bool {
   if not @is_link() { return io.stat_no_follow(@folder)?.kind == :folder }
 
-  manifest = @read_manifest() catch e {
-    if e is io.Error(problem) and not is_dead_end(problem) { fail problem }
-    none
-  }
+  manifest = unless_dead_end(() => @read_manifest() catch e {
+    if e is io.Error(problem) { fail problem }
+    none  // It's damaged.
+  })
 
   manifest is not none
 }
@@ -60,11 +60,8 @@ fn Run.wait_for_slices(self) -> io.Lock? {
   claim never uses files except [files.read, io.lock]
   claim before io.lock(path, _, is_shared) { path == @hold_path() and not is_shared }
 
-  {
+  unless_dead_end<io.Lock>(() => {
     // Such a link would have this wait for its own lock.
     if io.is_same_file(@hold_path(), @folder) { none } else { io.lock(@hold_path()) }
-  } catch problem {
-    if not is_dead_end(problem) { fail problem }
-    none
-  }
+  })
 }
