@@ -53,7 +53,7 @@ pub fn ingest(store: Store, input: RunFile, side: Side) -> Summary {
   _lock = store.make_and_lock(run)
   store.make_folders(run)
   catalog = store.read_published()
-  needed = store.published_need([run.name])
+  needed = store.first_need([run.name], :published)
   if needed is some(need) and not run.is_new_folder() {
     fail Problem.would_overwrite(run.name, need.run)
   }

@@ -81,6 +81,16 @@ pub fn Run.read_manifest(self) -> (Manifest, u64)? {
   (manifest, checksum(contents))
 }
 
+// False if it's missing, damaged or another run's, or if a link to it leads nowhere.
+fn Run.has_intact_manifest(self) -> Bool {
+  manifest = unless_dead_end(() => @read_manifest() catch e {
+    if e is io.Error(problem) { fail problem }
+    none
+  })
+
+  manifest is not none
+}
+
 // Fails unless the run's manifest is the one that was published.
 pub fn Run.published_manifest(self, entry: Entry) -> Manifest {
   claim if succeeds {

@@ -30,14 +30,7 @@ pub fn Run.lock_if_there(self) -> io.Lock? {
 // True if the run has a folder, or a link to one that has its manifest. No slice or publish can use
 // any other link.
 pub fn Run.can_be_locked(self) -> Bool {
-  if not @is_link() { return io.stat_no_follow(@folder)?.kind == :folder }
-
-  manifest = unless_dead_end(() => @read_manifest() catch e {
-    if e is io.Error(problem) { fail problem }
-    none  // It's damaged.
-  })
-
-  manifest is not none
+  if @is_link() { @has_intact_manifest() } else { io.stat_no_follow(@folder)?.kind == :folder }
 }
 
 // Waits until no other command is changing the catalog or the ledger. A command takes this after
