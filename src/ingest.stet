@@ -1,5 +1,6 @@
 // Copies a run file into a store, and keeps the chunks that are already right.
 import tasks
+import ./catalog { Catalog }
 import ./chunks { Band, Manifest, Side }
 import ./problems { Problem }
 import ./run_files { BadInput, RunFile }
@@ -9,6 +10,16 @@ import ./store { Run, Store }
 const bands_at_once = 16
 
 pub data Summary { written: Int, kept: Int }
+
+type Job =
+  | mend(Manifest)  // The name was once published, with this manifest.
+  | replace         // It never was, so any earlier input gives way.
+
+// What an ingest has to do once its input is accepted.
+data Admission {
+  job: Job,
+  is_linked_to: Bool,  // A published run's link leads to or through the new folder.
+}
 
 // There's no record of progress to go stale. The input says what each chunk has to be, and the
 // chunk's own file says whether it's done.
@@ -21,7 +32,8 @@ pub fn ingest(store: Store, input: RunFile, side: Side) -> Summary {
   }
 
   claim before complete_run(target, _, _) {
-    Store.make_folders(store, target) returned _ and Run.make_chunks_folder(target) returned _
+    Store.make_folders_durable(store, target) returned _
+      and Run.make_chunks_folder(target) returned _
   }
 
   claim if succeeds { complete_run returned _ }
@@ -29,7 +41,6 @@ pub fn ingest(store: Store, input: RunFile, side: Side) -> Summary {
   // Other input changes no file of a published run. The lock keeps out a publish meanwhile.
   claim never uses files except [
     files.read,
-    Store.make_folders,
     Store.make_and_lock,
     Store.unmark_removing,
     Run.is_new_folder,
@@ -51,38 +62,63 @@ pub fn ingest(store: Store, input: RunFile, side: Side) -> Summary {
   run = store.run(input.grid.run)
   store.check_not_linked(run)
   _lock = store.make_and_lock(run)
-  store.make_folders(run)
-  catalog = store.read_published()
-  needed = store.first_need([run.name], :published)
-  if needed is some(need) and not run.is_new_folder() {
-    fail Problem.would_overwrite(run.name, need.run)
-  }
-
-  // A run that was ever published only accepts the input that it came from, which mends any damage.
-  var accepted: Manifest? = none
-  if catalog.reservation(run.name) is some(entry) {
-    offered = Manifest.of(input, side)
-    if entry.fingerprint != offered.fingerprint() {
-      if not catalog.is_removed(run.name) { fail Problem.already_published(run.name) }
-      run.remove_empty_folders()
-      fail Problem.reserved(run.name)
-    }
-
-    accepted = offered
-  }
-
-  if needed is not none { run.mark_new_folder() }
-  run.make_chunks_folder()
-
-  // From here on, an earlier input with this name can't be published by mistake.
-  if accepted is none { run.remove_manifest() }
-  manifest = accepted else Manifest.of(input, side)
-
-  // A prune mustn't take these files for what a killed removal left.
-  store.unmark_removing(run.name)
+  admission = admit(store, run, input, side)
+  manifest = prepare(store, run, admission, input, side)
   summary = complete_run(run, manifest, input)
   run.unmark_new_folder()
   summary
+}
+
+// Fails if the input mustn't go in the run's folder. It changes no file, so a refusal does no harm.
+fn admit(store: Store, run: Run, input: RunFile, side: Side) -> Admission {
+  published = store.read_published()
+  is_linked_to = check_links(store, run)
+  job = check_reservation(published, run, input, side)
+  Admission { job, is_linked_to }
+}
+
+// Fails if a published run's link needs the folder. A new one holds nothing of that run's, so then
+// it just returns true.
+fn check_links(store: Store, run: Run) -> Bool {
+  need = store.first_need([run.name], :published) else return false
+  if not run.is_new_folder() { fail Problem.would_overwrite(run.name, need.run) }
+  true
+}
+
+// A name that was ever published only accepts the input that it came from.
+fn check_reservation(published: Catalog, run: Run, input: RunFile, side: Side) -> Job {
+  entry = published.reservation(run.name) else return :replace
+  offered = Manifest.of(input, side)
+  if offered.fingerprint() == entry.fingerprint { return :mend(offered) }
+  if not published.is_removed(run.name) { fail Problem.already_published(run.name) }
+
+  // The folder may have been made just for the lock, and a removed run should leave none.
+  run.remove_empty_folders()
+  fail Problem.reserved(run.name)
+}
+
+// Readies the run's folder for its chunks, and returns the manifest that lists them.
+fn prepare(
+  store: Store,
+  run: Run,
+  take admission: Admission,
+  input: RunFile,
+  side: Side,
+) -> Manifest {
+  if admission.is_linked_to { run.mark_new_folder() }
+  run.make_chunks_folder()
+  manifest = match take admission.job {
+    :mend(published) => published
+    :replace => {
+      // This comes before the long read, so that an earlier input can't be published by mistake.
+      run.remove_manifest()
+      Manifest.of(input, side)
+    }
+  }
+
+  // A prune mustn't take these files for what a killed removal left.
+  store.unmark_removing(run.name)
+  manifest
 }
 
 // Makes the run's files those that the manifest lists.

@@ -9,15 +9,19 @@ pub fn Store.make_and_lock(self, run: Run) -> io.Lock {
 
   io.make_folders(@folder)
   loop {
+    // The lock needs a folder, but a removal may delete this one during the wait. So it's only made
+    // durable once it's locked.
     io.make_folders(run.folder, durable: false)
-    return run.lock() catch io.Error { reason: :missing, .. } { continue }
+    lock = run.lock() catch io.Error { reason: :missing, .. } { continue }
+    @make_folders_durable(run)
+    return lock
   }
 }
 
 // Each level has a call of its own, which makes its name durable even if a killed ingest made it.
 // That also syncs a ledger that a killed publish left, so an ingest is never refused by one that a
 // power loss could take back.
-pub fn Store.make_folders(self, run: Run) {
+fn Store.make_folders_durable(self, run: Run) {
   claim never uses files except [io.make_folders]
   claim if succeeds {
     is_made(@folder) and is_made(@runs_folder()) and is_made(run.folder)
