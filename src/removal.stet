@@ -36,21 +36,40 @@ pub fn remove(store: Store, name: RunName) {
   ]
 
   run = store.run(name)
-  (turns, records) = take_turn(store, [name])
+  (turn, records) = take_turn(store, name)
+  is_locked = turn is not none
+
+  // A run that needs this name may have been published during the wait. No other can be now, since
+  // the records are locked.
   store.check_not_shared([name])
-  is_reserved = store.read_published().reservation(name) is not none
-  if not is_reserved
-      and (not run.has_anything_to_remove(turns.has(name)) or store.may_be_foreign(run)) {
-    if turns.has(name) { run.remove_empty_folders() }
+  if not is_known(store, run, is_locked) {
+    if is_locked { run.remove_empty_folders() }
     fail Problem.unknown(name)
   }
 
   store.remove_from_catalog([name], records)
 
   // With no records, only the manifest and chunks show that this is a run. So they have to go last.
-  if turns.has(name) and not store.has_records() { run.delete_all_but_manifest_and_chunks() }
-  run.delete(turns.has(name))
+  if is_locked and not store.has_records() { run.delete_all_but_manifest_and_chunks() }
+  run.delete(is_locked)
   store.unmark_removing(name)
+}
+
+// Locks the run if it has a folder, and then the catalog and the ledger.
+fn take_turn(store: Store, name: RunName) -> (io.Lock?, io.Lock) {
+  claim never uses files except [files.read, Run.lock, Store.lock_records]
+
+  loop {
+    var turns = lock_runs(store, [name])
+    records = store.lock_records()
+    if has_every_turn(store, [name], turns) { return (turns.swap_remove(name), records) }
+  }
+}
+
+// True if the name was once published, or runs/ has something of that name that counts as a run.
+fn is_known(store: Store, run: Run, is_locked: Bool) -> Bool {
+  store.read_published().reservation(run.name) is not none
+    or (run.has_anything_to_remove(is_locked) and not store.may_be_foreign(run))
 }
 
 // Calls `report` for each run once it's gone.
@@ -76,7 +95,8 @@ pub fn prune<E>(
   claim before Run.delete(target, _) { is_unlisted(store, target) }
   claim never uses files except [
     files.read,
-    take_turn,
+    lock_runs,
+    Store.wait_for_records,
     Store.lock_records,
     Store.remove_from_catalog,
     Run.delete,
@@ -86,9 +106,12 @@ pub fn prune<E>(
 
   loop {
     batch = copy plan(store, keep).doomed.first_items(batch_size)
-    var turns = take_turn(store, batch).0
+    var turns = lock_runs(store, batch)
 
-    // The check comes after the waits, which may be long. It's slow, so the records aren't locked.
+    // The check has to come after the waits, which may be long, or it would miss damage that came
+    // meanwhile. But it's slow, so it only waits for the records, and doesn't keep them locked.
+    store.wait_for_records()
+    if not has_every_turn(store, batch, turns) { continue }
     planned = checked_plan(store, keep)
     records = store.lock_records()
 
@@ -179,22 +202,20 @@ fn unfinished(published: Catalog, marked: [RunName]) -> List<Entry> {
   found.reversed()
 }
 
-// Locks the runs, and then the catalog and the ledger.
-fn take_turn(store: Store, names: [RunName]) -> (Turns, io.Lock) {
-  claim never uses files except [files.read, Run.lock, Store.lock_records]
+// Waits for each run's lock. It refuses a name that another run needs before it waits, since if two
+// of the names had one folder, it would wait for its own lock.
+fn lock_runs(store: Store, names: [RunName]) -> Turns {
+  claim never uses files except [files.read, Run.lock]
 
-  // If two of the names had one folder, this would wait for its own lock.
   store.check_not_shared(names)
-  loop {
-    // Every removal locks in the same order, so no two wait for each other.
-    var turns: Turns = Map()
-    for name in names.sorted() {
-      if store.run(name).lock_if_there() is some(lock) { turns[name] = lock }
-    }
 
-    records = store.lock_records()
-    if has_every_turn(store, names, turns) { return (turns, records) }
+  // Every removal locks in the same order, so no two wait for each other.
+  var turns: Turns = Map()
+  for name in names.sorted() {
+    if store.run(name).lock_if_there() is some(lock) { turns[name] = lock }
   }
+
+  turns
 }
 
 // False if an ingest has made a folder that was missing when the runs were locked.

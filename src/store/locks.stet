@@ -37,6 +37,13 @@ pub fn Run.can_be_locked(self) -> Bool {
 // its runs' locks, and never waits for another while it has it.
 pub fn Store.lock_records(self) -> io.Lock { io.lock("{@folder}/") }
 
+// Waits likewise, but keeps nobody out afterward.
+pub fn Store.wait_for_records(self) {
+  claim never uses files except [Store.lock_records]
+
+  _ = @lock_records()
+}
+
 // Keeps a removal from deleting the run's files. The lock is on the folder of chunks, since an
 // ingest and a publish lock the one above. It needs no write access. Returns none if the folder is
 // missing.
