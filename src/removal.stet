@@ -13,8 +13,8 @@ const runs_at_once = 500
 type Turns = Map<RunName, io.Lock>
 
 // The runs that a prune has to remove or finish removing, in the order of `list`, and the records
-// that they were picked from.
-data Plan { doomed: List<RunName>, published: Catalog }
+// and marks that they were picked from.
+data Plan { doomed: List<RunName>, published: Catalog, marked: List<RunName> }
 
 pub fn remove(store: Store, name: RunName) {
   // It removes just this run, and deletes no file of it until it's off the list.
@@ -81,7 +81,11 @@ pub fn prune<E>(
 ) {
   // It removes only what it has just planned to, and deletes no run that's still on the list.
   claim before Store.remove_from_catalog(target, names, _) {
-    target == store and last plan(store, keep) returned latest and latest.doomed.starts_with(names)
+    target == store
+      and last plan(store, keep) returned latest
+      and latest.doomed.starts_with(names)
+      and last Store.read_published(store) returned was
+      and was == latest.published
   }
 
   // It never takes away the last whole run.
@@ -105,22 +109,19 @@ pub fn prune<E>(
   ]
 
   loop {
-    batch = copy plan(store, keep).doomed.first_items(batch_size)
+    planned = plan(store, keep)
+    batch = copy planned.doomed.first_items(batch_size)
     var turns = lock_runs(store, batch)
 
     // The check has to come after the waits, which may be long, or it would miss damage that came
     // meanwhile. But it's slow, so it only waits for the records, and doesn't keep them locked.
     store.wait_for_records()
-    if not has_every_turn(store, batch, turns) { continue }
-    planned = checked_plan(store, keep)
-    records = store.lock_records()
+    if not has_every_turn(store, batch, turns) or not planned.is_current(store) { continue }
+    if planned.check(store) is :outdated { continue }
 
-    // Another command may have ingested, published or removed a run meanwhile.
-    if planned.doomed.first_items(batch_size) != batch
-        or not has_every_turn(store, batch, turns)
-        or plan(store, keep) != planned {
-      continue
-    }
+    // Another command may have ingested, published or removed a run during the check.
+    records = store.lock_records()
+    if not has_every_turn(store, batch, turns) or not planned.is_current(store) { continue }
 
     prove every name in batch { planned.doomed.has(name) }
     prove planned.is_safe(store)
@@ -138,30 +139,42 @@ pub fn prune<E>(
 }
 
 // Returns the runs that a prune would remove, or fails as it would.
-pub fn dry_run(store: Store, keep: Keep) -> List<RunName> { checked_plan(store, keep).doomed }
-
-// Fails if the plan would harm another run, or take runs off the list and keep none that's whole.
-fn checked_plan(store: Store, keep: Keep) -> Plan {
-  claim if succeeds { result.is_safe(store) }
-
+pub fn dry_run(store: Store, keep: Keep) -> List<RunName> {
   loop {
     planned = plan(store, keep)
-    store.check_not_shared(planned.doomed)
-    (doomed, published) = (Set.of(planned.doomed), planned.published)
-
-    // A killed removal may have left a run in the catalog that's out of the ledger.
-    listed = published.entries + store.read_catalog().entries
-    leaving = listed.last_where(entry => doomed.has(entry.run)) else return planned
-
-    for entry in reverse published.entries {
-      if not doomed.has(entry.run) and store.run(entry.run).is_whole(entry) { return planned }
-    }
-
-    // What looked like damage may have been another removal at work.
-    if store.read_published() == published {
-      fail Problem.no_whole_run((published.latest() else leaving).run)
-    }
+    if planned.check(store) is :safe { return planned.doomed }
   }
+}
+
+// False if the records or the marks have changed since it was made.
+fn Plan.is_current(self, store: Store) -> Bool {
+  claim if succeeds and result {
+    last Store.read_published(store) returned now and now == @published
+  }
+
+  store.read_published() == @published and store.runs_marked_removing() == @marked
+}
+
+type Verdict = safe | outdated
+
+// Fails if the plan would harm another run, or take runs off the list and keep none that's whole.
+fn Plan.check(self, store: Store) -> Verdict {
+  claim if succeeds and result is :safe { @is_safe(store) }
+
+  store.check_not_shared(@doomed)
+  doomed = Set.of(@doomed)
+
+  // A killed removal may have left a run in the catalog that's out of the ledger.
+  listed = @published.entries + store.read_catalog().entries
+  leaving = listed.last_where(entry => doomed.has(entry.run)) else return :safe
+
+  for entry in reverse @published.entries {
+    if not doomed.has(entry.run) and store.run(entry.run).is_whole(entry) { return :safe }
+  }
+
+  // What looked like damage may have been another removal at work.
+  if store.read_published() != @published { return :outdated }
+  fail Problem.no_whole_run((@published.latest() else leaving).run)
 }
 
 // True if it takes no published run, or keeps one that was found whole.
@@ -184,8 +197,10 @@ fn plan(store: Store, keep: Keep) -> Plan {
   }
 
   published = store.read_published()
-  doomed = unfinished(published, store.runs_marked_removing()) + published.surplus(keep)
-  Plan { doomed: doomed.sorted_by(entry => entry.issued).map(entry => entry.run), published }
+  marked = store.runs_marked_removing()
+  picked = unfinished(published, marked) + published.surplus(keep)
+  doomed = picked.sorted_by(entry => entry.issued).map(entry => entry.run)
+  Plan { doomed, published, marked }
 }
 
 // Returns the marked runs that are removed, in the order of their last removals.

@@ -126,6 +126,46 @@ test "a prune notices damage that came while it waited for its turn" {
   )
 }
 
+test "a prune leaves a killed removal's run alone if that's ingested while it waits" {
+  for name in ["b", "a"] { ingest_and_publish(name) }
+  store = Store("s")
+  store.remove_from_catalog(["b"], store.lock_records())
+  _ = tasks.all(
+    () => {
+      // This is what an ingest of b does, when its chunks are all intact.
+      _lock = store.run("b").lock()
+      _ = tasks.sleep(2s)
+      store.unmark_removing("b")
+    },
+    () => {
+      _ = tasks.sleep(1s)
+      prune(store, 1, report: _ => {})
+    },
+  )
+
+  expect publish.publish(store, "b") succeeds
+}
+
+test "a prune isn't refused for a run that it picked before a wait, and now keeps" {
+  for name in ["x", "last"] { ingest_and_publish(name) }
+  _ = tasks.all(
+    () => {
+      _lock = Store("s").run("x").lock()
+      _ = tasks.sleep(2s)
+      remove(Store("s"), "last")
+      ingest_sample("a")
+      io.rename("s/runs/a", "s/runs/x/moved")
+      put_link("s/runs/a", "x/moved")
+    },
+    () => {
+      _ = tasks.sleep(1s)
+      prune(Store("s"), 1, report: _ => {})
+    },
+  )
+
+  expect Store("s").read_catalog().entries.map(entry => entry.run) == ["x"]
+}
+
 test "with no catalog or ledger, a link is still listed, and only the link goes" {
   io.make_folders("s/runs/exp1")
   io.save("s/runs/exp1/results.txt", "mine")

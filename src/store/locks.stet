@@ -41,7 +41,7 @@ pub fn Store.lock_records(self) -> io.Lock { io.lock("{@folder}/") }
 pub fn Store.wait_for_records(self) {
   claim never uses files except [Store.lock_records]
 
-  _ = @lock_records()
+  _lock = @lock_records()
 }
 
 // Keeps a removal from deleting the run's files. The lock is on the folder of chunks, since an
