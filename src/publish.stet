@@ -6,7 +6,9 @@ import ./layouts { Point }
 import ./problems { Problem }
 import ./store { Run, Store }
 
-// It's safe to publish a run again. That checks its chunks, and changes nothing.
+// It's safe to publish a run again. That checks its chunks and saves both records, so it also
+// finishes what a killed command left in one of them. The run keeps its place in the order, unless
+// a killed removal had taken it out of the ledger. Then it comes back as the one published last.
 pub fn publish(store: Store, name: RunName) {
   // A run enters the catalog only after each chunk of its manifest was found intact, and those
   // have every point of its grid. All of its files are on disk by then, whoever wrote them.
@@ -46,11 +48,7 @@ pub fn publish(store: Store, name: RunName) {
   _lock = run.lock() catch io.Error { reason: :missing, .. } { fail Problem.not_ingested(name) }
 
   (manifest, fingerprint) = run.read_manifest() else fail Problem.unfinished(name)
-  for number in 0..manifest.checksums.size {
-    invariant every at in 0..number { Run.read_chunk(run, manifest, at) returned _ }
-
-    _ = run.read_chunk(manifest, number)
-  }
+  run.check_chunks(manifest)
 
   prove every point: Point {
     if manifest.layout().has(point) {

@@ -37,6 +37,19 @@ pub fn Run.read_chunk(self, manifest: Manifest, number: Int) -> List<u8> {
   @intact_chunk(manifest, number) else fail Problem.damaged_chunk(@name, number)
 }
 
+// Reads every chunk, and fails at the first that's missing or damaged.
+pub fn Run.check_chunks(self, manifest: Manifest) {
+  claim if succeeds {
+    every number in 0..manifest.checksums.size { Run.read_chunk(self, manifest, number) returned _ }
+  }
+
+  for number in 0..manifest.checksums.size {
+    invariant every at in 0..number { Run.read_chunk(self, manifest, at) returned _ }
+
+    _ = @read_chunk(manifest, number)
+  }
+}
+
 // A chunk gets its name only after its bytes are synced. One sync at the end of an ingest would be
 // quicker, but if it failed, the lost bytes would still read back and the next ingest would keep
 // them.
@@ -138,13 +151,7 @@ pub fn Run.is_whole(self, entry: Entry) -> Bool {
   claim if succeeds and result { @found_whole(entry) }
 
   {
-    manifest = @published_manifest(entry)
-    for number in 0..manifest.checksums.size {
-      invariant every at in 0..number { Run.read_chunk(self, manifest, at) returned _ }
-
-      _ = @read_chunk(manifest, number)
-    }
-
+    @check_chunks(@published_manifest(entry))
     true
   } catch e {
     if e is io.Error(problem) and problem.reason.is_transient() { fail problem }
