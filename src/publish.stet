@@ -59,5 +59,8 @@ pub fn publish(store: Store, name: RunName) {
   }
 
   store.sync_run(run)
+
+  // Without this step, the proof takes a long search.
+  prove every at in 0..manifest.checksums.size { Run.read_chunk(run, manifest, at) returned _ }
   store.add_to_catalog(Entry { run: name, issued: manifest.grid.issued, fingerprint })
 }
