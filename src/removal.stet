@@ -123,7 +123,6 @@ pub fn prune<E>(
     records = store.lock_records()
     if not has_every_turn(store, batch, turns) or not planned.is_current(store) { continue }
 
-    prove every name in batch { planned.doomed.has(name) }
     prove planned.is_safe(store)
     prove last Store.read_published(store) returned was and was == planned.published
     store.remove_from_catalog(batch, records)

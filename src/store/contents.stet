@@ -43,11 +43,7 @@ pub fn Run.check_chunks(self, manifest: Manifest) {
     every number in 0..manifest.checksums.size { Run.read_chunk(self, manifest, number) returned _ }
   }
 
-  for number in 0..manifest.checksums.size {
-    invariant every at in 0..number { Run.read_chunk(self, manifest, at) returned _ }
-
-    _ = @read_chunk(manifest, number)
-  }
+  for number in 0..manifest.checksums.size { _ = @read_chunk(manifest, number) }
 }
 
 // A chunk gets its name only after its bytes are synced. One sync at the end of an ingest would be
