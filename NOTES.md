@@ -34,7 +34,6 @@ of rule 8, for links.
 - An ingest, a publish or a removal waits for any other that's working on the same run.
 
 ### Publishing
-- No date is refused for being in the future.
 - Publishing a listed run again checks its chunks, and the run keeps its place in the order. But after a
   killed removal of that run it counts as published last, so it can become the latest in a tie.
 - A publish that's killed or fails may leave its run refusing other input before it's listed.
@@ -48,15 +47,13 @@ of rule 8, for links.
 - A slice with no points in it succeeds, and prints just the header. An unknown variable is an error.
 - A slice names each longitude as the run does. With no `--lon` it starts at the run's first
   longitude. A variable that's asked for twice comes once.
-- A margin widens `--lon 180:-180`, which is one meridian, as it does `--lon 180`.
+- A margin widens `--lon 180:-180` as it does `--lon 180`.
 - If a margin makes WEST and EAST meet or pass each other around the globe, the slice has every
   longitude once, starting at the moved WEST. That goes for a box that was already the whole globe
   too, so `--lon -180:180 --margin 1` starts at 179.
 - A margin is read like a box's edge, so `.5`, `5e-1` and `0.5000000` are all 0.5. Neither is rounded.
 - CSV prints `NaN` and `Infinity` as such, and -0 as 0. The grid format keeps every bit.
-- A slice checks all of its chunks before it prints, so damage gives an error and no output. Damage
-  that happens while it prints cuts the output short, with an error.
-- The latest is the published run that was issued last, and in a tie the one published last.
+- A slice checks all of its chunks before it prints, so damage gives an error and no output.
 
 ### Listing and removing
 - A run whose folder is deleted by hand stays listed until it's removed, and its slices fail.
@@ -102,7 +99,3 @@ of rule 8, for links.
   `recover`. A missing ledger stops nothing. The next publish, recover or removal of a once
   published run writes it again.
 - `recover` fails if the store's folder doesn't exist.
-
-### Mending
-- A published run refuses any input but its own, with the same `--tile`. Ingesting that again mends
-  its damaged chunks or manifest. A correction needs a new name.
